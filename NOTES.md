@@ -1,0 +1,16 @@
+# Notes
+
+## Open questions
+- **Is a stack the same source as zeros?** Taken as no. A stack shows zeros, but it is a source of its own, since a heap that joined one would either start to grow down or stop the stack from growing. Two pieces of stack continue each other when they would stop growing at the same address.
+- **Does the guard gap bind anything but a stack's growth?** Taken as no. Callers choose their addresses, so they may place or move a region anywhere that is free, and grow one that isn't a stack right up to a stack.
+- **Does every region have a guard gap above it?** Taken as yes, since SPEC.md says "never". Linux leaves out regions with no permissions, and other stacks.
+- **What does a fault past the end of a file mean?** The map doesn't know how long a file is, so it yields the offset, and the caller decides.
+
+## Rules that must always hold
+1. An address belongs to at most one region, and a call changes only the addresses that it names.
+2. Neighboring regions are joined exactly when their permissions match and their sources continue without a break.
+3. Splitting, joining, protecting, resizing or moving a region never changes which source byte each of its bytes shows.
+4. A stack never grows into the guard gap above another region.
+5. A fault is given the page that belongs at its address if the permissions allow the access, and otherwise the true reason why not.
+6. A call that is rejected, or a fault that is refused, changes nothing.
+7. The tree stays balanced, so a fault is quick however many regions there are, and whatever order they came in.
