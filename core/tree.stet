@@ -1,0 +1,212 @@
+// A B+ tree of regions that don't overlap, keyed by their last addresses.
+//
+// With that key, one descent finds the region that has an address, or else the one above the hole,
+// which is the only one that could grow down to it. Changes are made at a Cursor, so a caller that
+// works on a region and its neighbors descends only once.
+
+import ./arena { Arena }
+import ./regions { Region, last_address }
+
+// Node.slot_for is written for this width.
+const width = 16
+
+// In a leaf, an item is the id of a region and its key is that region's last address. In a branch,
+// an item is the id of a node and its key is the highest key in that node. Unused keys are
+// last_address, so that a search needn't read the size.
+type Node {
+  keys: [u64; width] = [last_address; width],
+  items: [u32; width] = [0; width],
+  size: u8 = 0,
+  is_leaf: Bool,
+  parent: u32? = none,
+  // The neighbors at the same depth, whatever their parents are.
+  previous: u32? = none,
+  next: u32? = none,
+}
+
+// The first slot whose key is at least `key`, given that there is one. It picks one of four groups
+// and then one of four slots, without a branch, since a fault's address is hard to predict.
+inline fn Node.slot_for(self, key: u64) -> Int {
+  group = 4 * (Int(@keys[3] < key) + Int(@keys[7] < key) + Int(@keys[11] < key))
+  group + Int(@keys[group] < key) + Int(@keys[group + 1] < key) + Int(@keys[group + 2] < key)
+}
+
+fn Node.slot_of(self, child: u32) -> Int {
+  @items[..@size].find(child) else panic("a node is among its parent's items")
+}
+
+fn Node.highest(self) -> u64 { @keys[@size - 1] }
+
+fn Node.insert(edit self, slot: Int, key: u64, item: u32) {
+  for i in reverse slot..Int(@size) {
+    @keys[i + 1] = @keys[i]
+    @items[i + 1] = @items[i]
+  }
+
+  @keys[slot] = key
+  @items[slot] = item
+  @size += 1
+}
+
+fn Node.remove(edit self, slot: Int) -> (u64, u32) {
+  removed = (@keys[slot], @items[slot])
+  @size -= 1
+  for i in slot..Int(@size) {
+    @keys[i] = @keys[i + 1]
+    @items[i] = @items[i + 1]
+  }
+
+  @keys[@size] = last_address
+  removed
+}
+
+// The position of a region, or the end, which is just past the last slot of the last leaf.
+// Inserting or removing a region spoils every cursor but the one that the call returns.
+pub type Cursor { node: u32, slot: Int }
+
+pub type Tree {
+  nodes: Arena<Node>,
+  regions: Arena<Region>,
+  root: u32,
+  // How many levels of branches there are above the leaves.
+  height: Size = 0,
+  // No key is above this, and unless the tree is empty, it's the highest key.
+  highest: u64 = 0,
+}
+
+pub fn Tree.new() -> Tree {
+  var nodes = Arena<Node>.new()
+  root = nodes.add(Node { is_leaf: true })
+  Tree { nodes, regions: Arena.new(), root }
+}
+
+pub fn Tree.size(self) -> Int { @regions.in_use() }
+
+fn Tree.node(self, id: u32) -> edit Node { @nodes.items[id] }
+
+// Finds the first region that ends at or above an address.
+pub fn Tree.seek(self, address: u64) -> Cursor {
+  if address > @highest { return @end() }
+  var id = @root
+  for _ in 0..@height {
+    branch = @node(id)
+    id = branch.items[branch.slot_for(address)]
+  }
+
+  Cursor { node: id, slot: @node(id).slot_for(address) }
+}
+
+fn Tree.end(self) -> Cursor {
+  var id = @root
+  for _ in 0..@height {
+    branch = @node(id)
+    id = branch.items[branch.size - 1]
+  }
+
+  Cursor { node: id, slot: @node(id).size }
+}
+
+// Returns none at the end.
+pub fn Tree.get(self, at: Cursor) -> Region? {
+  leaf = @node(at.node)
+  if at.slot < leaf.size { @regions.items[leaf.items[at.slot]] } else { none }
+}
+
+// The cursor mustn't be at the end.
+pub fn Tree.after(self, at: Cursor) -> Cursor { @settled(Cursor { ..at, slot: at.slot + 1 }) }
+
+pub fn Tree.before(self, at: Cursor) -> Cursor? {
+  if at.slot > 0 { return Cursor { ..at, slot: at.slot - 1 } }
+  previous = try @node(at.node).previous
+  Cursor { node: previous, slot: @node(previous).size - 1 }
+}
+
+// Takes a cursor that has run off its leaf to the start of the next one.
+fn Tree.settled(self, at: Cursor) -> Cursor {
+  leaf = @node(at.node)
+  if at.slot == leaf.size and leaf.next is some(next) { Cursor { node: next, slot: 0 } } else { at }
+}
+
+// Replaces a region by one that lies between the same neighbors.
+pub fn Tree.set(edit self, at: Cursor, region: Region) {
+  edit leaf = @node(at.node)
+  id = leaf.items[at.slot]
+  leaf.keys[at.slot] = region.last
+  if at.slot == leaf.size - 1 { @report_highest(at.node) }
+  @regions.items[id] = region
+}
+
+// Adds a region that lies in the hole just before the cursor, and returns its position.
+pub fn Tree.insert(edit self, at: Cursor, region: Region) -> Cursor {
+  id = @regions.add(region)
+  @insert_item(at, region.last, id)
+}
+
+fn Tree.insert_item(edit self, wanted: Cursor, key: u64, item: u32) -> Cursor {
+  var at = wanted
+  if @node(at.node).size == width {
+    right = @split(at.node)
+    if at.slot >= width / 2 { at = Cursor { node: right, slot: at.slot - width / 2 } }
+  }
+
+  @put(at, key, item)
+  if at.slot == @node(at.node).size - 1 { @report_highest(at.node) }
+  at
+}
+
+// Adds an item to a node that has room for it.
+fn Tree.put(edit self, at: Cursor, key: u64, item: u32) {
+  @node(at.node).insert(at.slot, key, item)
+  if not @node(at.node).is_leaf { @node(item).parent = at.node }
+}
+
+// Moves the upper half of a full node to a new one, which it returns.
+fn Tree.split(edit self, left: u32) -> u32 {
+  parent = @node(left).parent else @add_root()
+  next = @node(left).next
+  right = @nodes.add(Node { is_leaf: @node(left).is_leaf, previous: left, next })
+  @node(left).next = right
+  if next is some(id) { @node(id).previous = right }
+
+  @share(left, right, width / 2)
+  slot = @node(parent).slot_of(left)
+  @node(parent).keys[slot] = @node(left).highest()
+  _ = @insert_item(Cursor { node: parent, slot: slot + 1 }, @node(right).highest(), right)
+  right
+}
+
+fn Tree.add_root(edit self) -> u32 {
+  child = @root
+  @root = @nodes.add(Node { is_leaf: false })
+  @put(Cursor { node: @root, slot: 0 }, @node(child).highest(), child)
+  @height += 1
+  @root
+}
+
+// Moves items between two neighbors until the left one has `left_size`.
+fn Tree.share(edit self, left: u32, right: u32, left_size: Int) {
+  for slot in reverse left_size..Int(@node(left).size) {
+    (key, item) = @node(left).remove(slot)
+    @put(Cursor { node: right, slot: 0 }, key, item)
+  }
+
+  for slot in Int(@node(left).size)..left_size {
+    (key, item) = @node(right).remove(0)
+    @put(Cursor { node: left, slot }, key, item)
+  }
+}
+
+// Passes a node's highest key up to each ancestor that records it.
+fn Tree.report_highest(edit self, changed: u32) {
+  key = @node(changed).highest()
+  var child = changed
+  while @node(child).parent is some(id) {
+    edit parent = @node(id)
+    slot = parent.slot_of(child)
+    parent.keys[slot] = key
+    if slot < parent.size - 1 { return }
+    child = id
+  }
+
+  @highest = key
+}

@@ -1,0 +1,89 @@
+import random
+import ./regions { Permissions }
+
+// Region n has ten addresses to itself, of which it uses the first `size`.
+fn numbered(n: Int, size: Int = 5) -> Region {
+  first = u64(10 * n)
+  Region { first, last: first + u64(size - 1), permissions: Permissions {}, source: :zeros }
+}
+
+fn Tree.add(edit self, region: Region) {
+  at = @insert(@seek(region.first), region)
+  expect @get(at) == region
+}
+
+// Checks the tree's shape, that it has just these regions, and that each way of finding them works.
+fn Tree.expect_holds(self, regions: [Region]) {
+  var level: List<u32> = [@root], node_count = 0
+  expect @node(@root).parent is none
+  for depth in 0..=@height {
+    var below = List<u32>()
+    for i, id in level {
+      node = @node(id)
+      expect node.is_leaf == (depth == @height)
+      expect node.size >= if depth > 0 { width / 4 } else if node.is_leaf { 0 } else { 2 }
+      expect node.previous == level.get(i - 1) and node.next == level.get(i + 1)
+      expect node.keys[node.size..].all(key => key == last_address)
+      for slot, item in node.items[..node.size] {
+        if node.is_leaf {
+          expect node.keys[slot] == @regions.items[item].last
+        } else {
+          expect node.keys[slot] == @node(item).highest() and @node(item).parent == id
+        }
+
+        below.push(item)
+      }
+    }
+
+    node_count += level.size
+    level = below
+  }
+
+  expect level.map(id => @regions.items[id]) == regions
+  expect @size() == regions.size and @nodes.in_use() == node_count
+  if regions.last() is some(top) { expect @highest == top.last }
+
+  var at = @seek(0)
+  expect @before(at) is none
+  for region in regions {
+    expect @get(at) == region and @seek(region.first) == at and @seek(region.last) == at
+    next = @after(at)
+    expect @before(next) == at and @seek(region.last + 1) == next
+    at = next
+  }
+
+  expect @get(at) is none and @seek(last_address) == at
+}
+
+type Order = rising | falling | shuffled
+
+fn numbers(count: Size, order: Order) -> List<Int> {
+  var all = List.filled_by(count, n => n), rng = random.new(count)
+  match order {
+    :rising => {}
+    :falling => all.reverse()
+    :shuffled => rng.shuffle(edit all)
+  }
+
+  all
+}
+
+fn tree_of(count: Size, order: Order) -> Tree {
+  var tree = Tree.new()
+  for n in numbers(count, order) { tree.add(numbered(n)) }
+  tree
+}
+
+test "the tree is balanced and in order, whatever order the regions came in" {
+  count = each(0, 1, 16, 17, 300, 5000)
+  tree = tree_of(count, each(Order.all))
+  tree.expect_holds(List.filled_by(count, n => numbered(n)))
+  expect tree.height <= 3
+}
+
+test "a region is found by its new bounds once it has been replaced" {
+  var tree = tree_of(600, each(Order.all))
+  size = each(1, 10)
+  for n in numbers(600, :shuffled) { tree.set(tree.seek(numbered(n).first), numbered(n, size)) }
+  tree.expect_holds(List.filled_by(600, n => numbered(n, size)))
+}
