@@ -10,6 +10,10 @@ import ./regions { Region, last_address }
 // Node.slot_for is written for this width.
 const width = 16
 
+// The fewest items in a node other than the root. It's well under half, so that adding and removing
+// one region over and over doesn't split and merge a node each time.
+const min_size = width / 4
+
 // In a leaf, an item is the id of a region and its key is that region's last address. In a branch,
 // an item is the id of a node and its key is the highest key in that node. Unused keys are
 // last_address, so that a search needn't read the size.
@@ -181,6 +185,53 @@ fn Tree.add_root(edit self) -> u32 {
   @put(Cursor { node: @root, slot: 0 }, @node(child).highest(), child)
   @height += 1
   @root
+}
+
+// Removes a region, and returns the position of the one after it.
+pub fn Tree.remove(edit self, at: Cursor) -> Cursor {
+  leaf = @node(at.node)
+  stays_in_place = leaf.size > min_size or leaf.parent is none
+  (key, id) = (leaf.keys[at.slot], leaf.items[at.slot])
+  @regions.release(id)
+  @remove_item(at)
+  if stays_in_place { @settled(at) } else { @seek(key) }
+}
+
+fn Tree.remove_item(edit self, at: Cursor) {
+  _ = @node(at.node).remove(at.slot)
+  size = @node(at.node).size
+  if size > 0 and at.slot == size { @report_highest(at.node) }
+
+  if @node(at.node).parent is some(parent) {
+    if size < min_size { @refill(at.node, parent) }
+  } else if size == 1 and @height > 0 {
+    @remove_root()
+  }
+}
+
+// Merges a node that's too small with a sibling, or evens them out if they'd fill a node.
+fn Tree.refill(edit self, small: u32, parent: u32) {
+  slot = max(@node(parent).slot_of(small) - 1, 0)
+  (left, right) = (@node(parent).items[slot], @node(parent).items[slot + 1])
+  total = @node(left).size + @node(right).size
+  merges = total < width
+  @share(left, right, if merges { total } else { total / 2 })
+  @node(parent).keys[slot] = @node(left).highest()
+  if not merges { return }
+
+  next = @node(right).next
+  @node(left).next = next
+  if next is some(id) { @node(id).previous = left }
+  @nodes.release(right)
+  @remove_item(Cursor { node: parent, slot: slot + 1 })
+}
+
+// Replaces the root by its only child.
+fn Tree.remove_root(edit self) {
+  @nodes.release(@root)
+  @root = @node(@root).items[0]
+  @node(@root).parent = none
+  @height -= 1
 }
 
 // Moves items between two neighbors until the left one has `left_size`.

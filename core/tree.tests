@@ -87,3 +87,42 @@ test "a region is found by its new bounds once it has been replaced" {
   for n in numbers(600, :shuffled) { tree.set(tree.seek(numbered(n).first), numbered(n, size)) }
   tree.expect_holds(List.filled_by(600, n => numbered(n, size)))
 }
+
+test "the tree stays balanced as it's emptied in any order" {
+  var tree = tree_of(1500, each(Order.all)), left = List.filled_by(1500, n => numbered(n))
+  for n in numbers(1500, each(Order.all)) {
+    index = left.partition_point(region => region.first < numbered(n).first)
+    left.remove(index)
+    at = tree.remove(tree.seek(numbered(n).first))
+    expect tree.get(at) == left.get(index) and at == tree.seek(numbered(n).first)
+    if left.size % 100 == 0 or left.size < 20 { tree.expect_holds(left) }
+  }
+
+  expect tree.height == 0
+}
+
+// Runs of neighbors fill some nodes while they drain others, which is what makes siblings share.
+test "the tree stays sound as runs of regions come and go" (seed: u32) {
+  var rng = random.new(seed), tree = Tree.new(), present = List.filled(1000, false)
+  for _ in 0..30 {
+    start = rng.below(1000)
+    adds = rng.chance(0.6)
+    for n in start..min(start + rng.below(200), 1000) {
+      if present[n] == adds or rng.chance(0.2) { continue }
+      if adds { tree.add(numbered(n)) } else { _ = tree.remove(tree.seek(numbered(n).first)) }
+      present[n] = adds
+    }
+  }
+
+  tree.expect_holds(numbers(1000, :rising).filter(n => present[n]).map(n => numbered(n)))
+}
+
+test "a steady turnover of regions needs no more memory" {
+  var tree = tree_of(100, :rising)
+  for n in 100..5000 {
+    _ = tree.remove(tree.seek(0))
+    tree.add(numbered(n))
+  }
+
+  expect tree.regions.items.size == 100 and tree.nodes.items.size < 20
+}
