@@ -1,3 +1,156 @@
 // A map of a process's memory regions, which decides what each faulting address ought to mean.
+//
+// A call names a run of whole pages by its start and size, and needn't know where the regions
+// begin and end: they are split and joined as needed. A call that fails changes nothing.
 
 pub module
+
+import ./core/regions as core { last_address }
+import ./core/tree { Cursor, Tree }
+
+pub type Access = core.Access
+pub type Permissions = core.Permissions
+pub type Source = core.Source
+pub type Region = core.Region
+
+pub const no_access: Permissions = Permissions {}
+pub const read_only: Permissions = Permissions { can_load: true }
+pub const read_write: Permissions = Permissions { can_load: true, can_store: true }
+pub const read_execute: Permissions = Permissions { can_load: true, can_fetch: true }
+
+pub type PageSize = u64 where it.is_power_of_two()
+
+// What to do about regions that are in the way.
+pub type IfOccupied = reject | replace
+
+// Why a call was rejected.
+pub type Error =
+  // This address or size isn't a multiple of the page size.
+  | unaligned(u64)
+  | empty
+  // The pages would run past the top of the address space.
+  | address_overflow
+  // The offset of the last byte in its source wouldn't fit in 64 bits.
+  | offset_overflow
+  // This is the lowest address that had to be free, and isn't.
+  | occupied(u64)
+
+Error is Shown {
+  fn text(self) -> Text {
+    match self {
+      :unaligned(number) => "0x{number.hex(1)} isn't a multiple of the page size"
+      :empty => "the size is zero"
+      :address_overflow => "the pages run past the top of the address space"
+      :offset_overflow => "the source's offsets don't fit in 64 bits"
+      :occupied(address) => "0x{address.hex(1)} is already mapped"
+    }
+  }
+}
+
+pub type RegionMap { tree: Tree, pub readonly page_size: PageSize }
+
+pub fn RegionMap.new(page_size: PageSize = 4096) -> RegionMap {
+  RegionMap { tree: Tree.new(), page_size }
+}
+
+pub fn RegionMap.region_count(self) -> Int { @tree.size() }
+
+pub fn RegionMap.region_at(self, address: u64) -> Region? {
+  region = try @tree.get(@tree.seek(address))
+  if region.has(address) { region } else { none }
+}
+
+// The regions in order, starting with the first that ends at or above `from`.
+pub fn RegionMap.regions(self, from: u64 = 0) -> Regions {
+  Regions { tree: @tree, at: @tree.seek(from) }
+}
+
+pub type Regions { tree: read Tree, at: Cursor }
+
+pub Regions is Iterator {
+  fn next(edit self) -> Region? {
+    region = try @tree.get(@at)
+    @at = @tree.after(@at)
+    region
+  }
+}
+
+// Maps pages to a source, whose given byte appears at `start`.
+pub fn RegionMap.place(
+  edit self,
+  start: u64,
+  size: u64,
+  permissions: Permissions,
+  source: Source,
+  if_occupied: IfOccupied = :reject,
+) fails Error {
+  span = @pages(start, size)
+  if not source.reaches(size - 1) { fail :offset_overflow }
+  at = @tree.seek(start)
+  if if_occupied is :reject { @check_free(at, span) }
+  _ = @fill(@clear(at, span), Region { first: start, last: span.last, permissions, source })
+}
+
+// Unmaps pages. It's fine if some or all of them weren't mapped.
+pub fn RegionMap.remove(edit self, start: u64, size: u64) fails Error {
+  span = @pages(start, size)
+  _ = @clear(@tree.seek(start), span)
+}
+
+// A run of addresses, including `last`.
+type Span { first: u64, last: u64 } where first <= last
+
+fn RegionMap.pages(self, start: u64, size: u64) -> Span fails Error {
+  if start & (@page_size - 1) != 0 { fail :unaligned(start) }
+  if size & (@page_size - 1) != 0 { fail :unaligned(size) }
+  if size == 0 { fail :empty }
+  Span { first: start, last: start.checked_add(size - 1) else fail :address_overflow }
+}
+
+// Each function below that takes a cursor expects the one that `seek` returns for the first address
+// of its span or region.
+
+fn RegionMap.check_free(self, at: Cursor, span: Span) fails Error {
+  if @tree.get(at) is some(region) and region.first <= span.last {
+    fail :occupied(max(region.first, span.first))
+  }
+}
+
+// Unmaps a span, keeping the parts of regions that stick out of it. Returns the hole's cursor.
+fn RegionMap.clear(edit self, from: Cursor, span: Span) -> Cursor {
+  var at = from
+  while @tree.get(at) is some(region) and region.first <= span.last {
+    if region.last > span.last {
+      @tree.set(at, region.part(span.last + 1, region.last))
+      if region.first >= span.first { return at }
+      at = @tree.insert(at, region.part(region.first, span.first - 1))
+      return @tree.after(at)
+    }
+
+    if region.first < span.first {
+      @tree.set(at, region.part(region.first, span.first - 1))
+      at = @tree.after(at)
+    } else {
+      at = @tree.remove(at)
+    }
+  }
+
+  at
+}
+
+// Puts a region in a hole, joined to each neighbor that it continues. Returns where it ended up.
+// Every page is mapped through here, so no two regions that should join are ever left apart.
+fn RegionMap.fill(edit self, hole: Cursor, region: Region) -> Cursor {
+  with_upper = if @tree.get(hole) is some(upper) { region.joined_to(upper) } else { none }
+  if @tree.before(hole) is some(below)
+      and @tree.get(below) is some(lower)
+      and lower.joined_to(with_upper else region) is some(whole) {
+    at = if with_upper is none { below } else { @tree.remove(below) }
+    @tree.set(at, whole)
+    return at
+  }
+
+  joined = with_upper else return @tree.insert(hole, region)
+  @tree.set(hole, joined)
+  hole
+}

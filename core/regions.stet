@@ -2,9 +2,6 @@
 
 pub const last_address: u64 = 0xffff_ffff_ffff_ffff
 
-// A run of addresses. It includes `last`, so that it can reach the top of the address space.
-pub data Span { first: u64, last: u64 } where first <= last
-
 pub type Access = load | store | fetch
 
 pub data Permissions { can_load: Bool = false, can_store: Bool = false, can_fetch: Bool = false }
@@ -43,10 +40,9 @@ pub fn Source.advanced(self, distance: u64) -> Source {
   }
 }
 
+// It includes the address `last`, so that it can reach the top of the address space.
 pub data Region { first: u64, last: u64, permissions: Permissions, source: Source }
   where first <= last and source.reaches(last - first)
-
-pub fn Region.span(self) -> Span { Span { first: @first, last: @last } }
 
 pub fn Region.has(self, address: u64) -> Bool { @first <= address <= @last }
 
@@ -60,7 +56,7 @@ pub fn Region.source_at(self, address: u64) -> Source {
 }
 
 // The part of the region from `first` to `last`.
-internal fn Region.part(self, first: u64, last: u64) -> Region {
+pub fn Region.part(self, first: u64, last: u64) -> Region {
   require @first <= first <= last <= @last
 
   claim result.first == first and result.last == last and agrees(result, self)
@@ -68,7 +64,7 @@ internal fn Region.part(self, first: u64, last: u64) -> Region {
   Region { first, last, permissions: @permissions, source: @source_at(first) }
 }
 
-internal fn Region.moved_to(self, first: u64) -> Region {
+pub fn Region.moved_to(self, first: u64) -> Region {
   require @last - @first <= last_address - first
 
   claim result.first == first and result.last - first == @last - @first
@@ -83,7 +79,7 @@ internal fn Region.moved_to(self, first: u64) -> Region {
 }
 
 // The one region that this and the next one make, if they join.
-internal fn Region.joined_to(self, next: Region) -> Region? {
+pub fn Region.joined_to(self, next: Region) -> Region? {
   claim (result is not none) == should_join(self, next)
   claim if result is some(whole) {
     whole.first == @first

@@ -1,0 +1,71 @@
+const top_page: u64 = 0xffff_ffff_ffff_f000
+
+fn region(start: u64, size: u64, permissions: Permissions, source: Source) -> Region {
+  Region { first: start, last: start + (size - 1), permissions, source }
+}
+
+fn map_of(regions: [Region]) -> RegionMap {
+  var map = RegionMap.new()
+  for each in regions {
+    map.place(each.first, each.last - each.first + 1, each.permissions, each.source)
+  }
+
+  map
+}
+
+test "a hole splits a region, and filling it joins the region again" {
+  whole = region(0x1000, 0x5000, read_only, :file(3, 0x200))
+  var map = map_of([whole])
+  map.remove(0x2000, 0x2000)
+  expect map.regions().list() == [
+    region(0x1000, 0x1000, read_only, :file(3, 0x200)),
+    region(0x4000, 0x2000, read_only, :file(3, 0x3200)),
+  ]
+
+  map.place(0x2000, 0x2000, read_only, :file(3, 0x1200))
+  expect map.regions().list() == [whole]
+}
+
+test "mapped pages are replaced only on request" {
+  var map = map_of([region(0x2000, 0x2000, read_only, :zeros)])
+  expect map.place(0x1000, 0x2000, read_write, :zeros) fails :occupied(0x2000)
+  map.place(0x1000, 0x2000, read_write, :zeros, if_occupied: :replace)
+  expect map.regions().list()
+    == [region(0x1000, 0x2000, read_write, :zeros), region(0x3000, 0x1000, read_only, :zeros)]
+}
+
+test "a bad range is rejected, and says why" {
+  var map = RegionMap.new()
+  expect map.place(0x1001, 0x1000, read_only, :zeros) fails :unaligned(0x1001)
+  expect map.place(0x1000, 0x800, read_only, :zeros) fails :unaligned(0x800)
+  expect map.remove(0x1000, 0) fails :empty
+  expect map.remove(top_page, 0x2000) fails :address_overflow
+  expect map.place(0, 0x1000, read_only, :file(1, top_page + 1)) fails :offset_overflow
+  expect map.region_count() == 0
+}
+
+test "one region can cover the whole address space" {
+  var map = RegionMap.new()
+  map.place(0, top_page, read_only, :file(1, 0))
+  map.place(top_page, 0x1000, read_only, :file(1, top_page))
+  expect map.region_count() == 1
+  expect map.region_at(last_address)?.source_at(last_address) == :file(1, last_address)
+}
+
+test "an error can be shown" {
+  errors: List<Error> = [
+    :unaligned(0x801),
+    :empty,
+    :address_overflow,
+    :offset_overflow,
+    :occupied(0x2000),
+  ]
+
+  expect errors.map(error => "{error}") == [
+    "0x801 isn't a multiple of the page size",
+    "the size is zero",
+    "the pages run past the top of the address space",
+    "the source's offsets don't fit in 64 bits",
+    "0x2000 is already mapped",
+  ]
+}

@@ -1,0 +1,63 @@
+// A slow, plain version of the map, which has no regions and no tree: just a list that says what
+// each page shows. It calls none of the package's code, and its arithmetic is too wide to overflow.
+
+import regionmap { Error, IfOccupied, Permissions, Region, Source }
+
+pub data Entry { permissions: Permissions, source: Source }
+
+// Covers the pages from the address `base` up. Its methods count in those pages.
+pub data Model { base: u64, page_size: u64, pages: List<Entry?> }
+
+pub fn Model.address(self, page: Int) -> u64 { @base + u64(page) * @page_size }
+
+// The byte that lies some way after (or before) another in its source, if there is one.
+pub fn shifted(source: Source, bytes: i128) -> Source? {
+  match source {
+    :zeros => :zeros
+    :file(file, offset) => :file(file, try u64.of(i128(offset) + bytes))
+    :stack(room) => :stack(try u64.of(i128(room) + bytes))
+  }
+}
+
+// Whether a page is in the same region as the one below it.
+fn Model.continues(self, page: Int) -> Bool {
+  if page == 0 { return false }
+  lower = @pages[page - 1] else return false
+  upper = @pages[page] else return false
+  lower.permissions == upper.permissions and shifted(lower.source, @page_size) == upper.source
+}
+
+pub fn Model.regions(self) -> List<Region> {
+  var regions = List<Region>()
+  for page, entry in @pages {
+    Entry { permissions, source } = entry else continue
+    last = @address(page) + (@page_size - 1)
+    if @continues(page) {
+      regions[regions.size - 1].last = last
+    } else {
+      regions.push(Region { first: @address(page), last, permissions, source })
+    }
+  }
+
+  regions
+}
+
+fn Model.check_free(self, start: Int, end: Int) fails Error {
+  for page in start..end {
+    if @pages[page] is not none { fail :occupied(@address(page)) }
+  }
+}
+
+pub fn Model.place(edit self, start: Int, count: Int, first: Entry, if_occupied: IfOccupied)
+    fails Error {
+  if shifted(first.source, i128(count) * @page_size - 1) is none { fail :offset_overflow }
+  if if_occupied is :reject { @check_free(start, start + count) }
+  for i in 0..count {
+    source = shifted(first.source, i128(i) * @page_size) else panic("the last byte exists")
+    @pages[start + i] = Entry { ..first, source }
+  }
+}
+
+pub fn Model.remove(edit self, start: Int, count: Int) {
+  for page in start..start + count { @pages[page] = none }
+}

@@ -1,0 +1,106 @@
+// Makes the same random calls on the map and on the model, and compares all that can be seen.
+
+import random { Rng }
+import regionmap { Error, IfOccupied, Permissions, RegionMap, Source }
+import ./model { Entry, Model }
+
+type Trial { map: RegionMap, model: Model, rng: Rng, longest_run: Int }
+
+// The pages are at the bottom or the very top of the address space, where a sum might overflow.
+fn Trial.new(seed: u32, page_count: Size, longest_run: Int) -> Trial {
+  var rng = random.new(seed)
+  page_size = u64(1) << [0, 12, 16][rng.below(3)]
+  base = if rng.chance(0.5) { 0 } else { u64.max_value() - (u64(page_count) * page_size - 1) }
+  model = Model { base, page_size, pages: List.filled(page_count, none) }
+  Trial { map: RegionMap.new(page_size), model, rng, longest_run }
+}
+
+fn Trial.bytes(self, pages: Int) -> u64 { u64(pages) * @model.page_size }
+
+// How many pages to take from `start`.
+fn Trial.any_count(edit self, start: Int) -> Int {
+  1 + @rng.below(min(@longest_run, @model.pages.size - start))
+}
+
+fn Trial.any_permissions(edit self) -> Permissions {
+  if @rng.chance(0.7) { return regionmap.read_write }
+  Permissions {
+    can_load: @rng.chance(0.5),
+    can_store: @rng.chance(0.5),
+    can_fetch: @rng.chance(0.5),
+  }
+}
+
+// Offsets mostly follow the address, so that neighbors often continue each other.
+fn Trial.any_source(edit self, page: Int) -> Source {
+  offset = match @rng.below(8) {
+    0 => u64.max_value() - @bytes(@rng.below(6)) - (@model.page_size - 1)
+    1 => u64(@rng.below(Int(@bytes(4))))
+    else => @bytes(page)
+  }
+
+  match @rng.below(3) {
+    0 => :zeros
+    1 => :file(u32(@rng.below(2)), offset)
+    else => :stack(offset)
+  }
+}
+
+fn Trial.any_policy(edit self) -> IfOccupied {
+  if @rng.chance(0.5) { :reject } else { :replace }
+}
+
+fn error_of(call: fn() fails Error) -> Error? {
+  call() catch error { return error }
+  none
+}
+
+fn Trial.place(edit self, page: Int, count: Int) {
+  (start, size) = (@model.address(page), @bytes(count))
+  (permissions, source, policy) = (@any_permissions(), @any_source(page), @any_policy())
+  expected = error_of(() => @model.place(page, count, Entry { permissions, source }, policy))
+  expect error_of(() => @map.place(start, size, permissions, source, policy)) == expected
+}
+
+fn Trial.remove(edit self, page: Int, count: Int) {
+  @model.remove(page, count)
+  @map.remove(@model.address(page), @bytes(count))
+}
+
+fn Trial.make_any_call(edit self) {
+  page = @rng.below(@model.pages.size)
+  count = @any_count(page)
+  match @rng.below(3) {
+    0 => @remove(page, count)
+    else => @place(page, count)
+  }
+}
+
+fn Trial.compare(edit self) {
+  regions = @model.regions()
+  expect @map.regions().list() == regions and @map.region_count() == regions.size
+
+  address = @model.base + u64(@rng.below(Int(@bytes(@model.pages.size))))
+  from_there = regions.filter(region => region.last >= address)
+  expect @map.regions(address).list() == from_there
+  expect @map.region_at(address) == from_there.filter(region => region.first <= address).first()
+}
+
+test "a small map agrees with the model after every call" (seed: u32) {
+  var trial = Trial.new(seed, 24, 6)
+  for _ in 0..200 {
+    trial.make_any_call()
+    trial.compare()
+  }
+}
+
+test "a map with a deep tree agrees with the model" {
+  var trial = Trial.new(u32(each(0..6)), 3000, 3)
+  for round in 0..40 {
+    // Now and then, calls sweep across whole leaves.
+    trial.longest_run = if round % 10 == 9 { 200 } else { 3 }
+    if round % 10 == 9 { expect trial.map.region_count() > 256 }
+    for _ in 0..250 { trial.make_any_call() }
+    trial.compare()
+  }
+}
