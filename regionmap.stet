@@ -34,6 +34,8 @@ pub type Error =
   | offset_overflow
   // This is the lowest address that had to be free, and isn't.
   | occupied(u64)
+  // This is the lowest address that had to be mapped, and isn't.
+  | unmapped(u64)
 
 Error is Shown {
   fn text(self) -> Text {
@@ -43,6 +45,7 @@ Error is Shown {
       :address_overflow => "the pages run past the top of the address space"
       :offset_overflow => "the source's offsets don't fit in 64 bits"
       :occupied(address) => "0x{address.hex(1)} is already mapped"
+      :unmapped(address) => "0x{address.hex(1)} isn't mapped"
     }
   }
 }
@@ -97,8 +100,28 @@ pub fn RegionMap.remove(edit self, start: u64, size: u64) fails Error {
   _ = @clear(@tree.seek(start), span)
 }
 
+// Changes the permissions of pages, which all have to be mapped.
+pub fn RegionMap.protect(edit self, start: u64, size: u64, permissions: Permissions) fails Error {
+  span = @pages(start, size)
+  var at = @tree.seek(start)
+  @check_mapped(at, span)
+  while @tree.get(at) is some(region) and region.first <= span.last {
+    if region.permissions == permissions {
+      at = @tree.after(at)
+    } else {
+      part = span.part_of(region)
+      hole = @clear(at, Span { first: part.first, last: part.last })
+      at = @fill(hole, Region { ..part, permissions })
+    }
+  }
+}
+
 // A run of addresses, including `last`.
 type Span { first: u64, last: u64 } where first <= last
+
+fn Span.part_of(self, region: Region) -> Region {
+  region.part(max(region.first, @first), min(region.last, @last))
+}
 
 fn RegionMap.pages(self, start: u64, size: u64) -> Span fails Error {
   if start & (@page_size - 1) != 0 { fail :unaligned(start) }
@@ -114,6 +137,17 @@ fn RegionMap.check_free(self, at: Cursor, span: Span) fails Error {
   if @tree.get(at) is some(region) and region.first <= span.last {
     fail :occupied(max(region.first, span.first))
   }
+}
+
+fn RegionMap.check_mapped(self, from: Cursor, span: Span) fails Error {
+  var at = from, needed = span.first
+  while @tree.get(at) is some(region) and region.first <= needed {
+    if region.last >= span.last { return }
+    needed = region.last + 1
+    at = @tree.after(at)
+  }
+
+  fail :unmapped(needed)
 }
 
 // Unmaps a span, keeping the parts of regions that stick out of it. Returns the hole's cursor.

@@ -52,20 +52,34 @@ test "one region can cover the whole address space" {
   expect map.region_at(last_address)?.source_at(last_address) == :file(1, last_address)
 }
 
-test "an error can be shown" {
-  errors: List<Error> = [
-    :unaligned(0x801),
-    :empty,
-    :address_overflow,
-    :offset_overflow,
-    :occupied(0x2000),
+fn message(error: Error) -> Text { "{error}" }
+
+test message {
+  :unaligned(0x801) => "0x801 isn't a multiple of the page size"
+  :empty            => "the size is zero"
+  :address_overflow => "the pages run past the top of the address space"
+  :offset_overflow  => "the source's offsets don't fit in 64 bits"
+  :occupied(0x2000) => "0x2000 is already mapped"
+  :unmapped(0x2000) => "0x2000 isn't mapped"
+}
+
+test "protecting the middle of a region splits it, and undoing that joins it" {
+  whole = region(0x1000, 0x3000, read_write, :file(3, 0))
+  var map = map_of([whole])
+  map.protect(0x2000, 0x1000, no_access)
+  expect map.regions().list() == [
+    region(0x1000, 0x1000, read_write, :file(3, 0)),
+    region(0x2000, 0x1000, no_access, :file(3, 0x1000)),
+    region(0x3000, 0x1000, read_write, :file(3, 0x2000)),
   ]
 
-  expect errors.map(error => "{error}") == [
-    "0x801 isn't a multiple of the page size",
-    "the size is zero",
-    "the pages run past the top of the address space",
-    "the source's offsets don't fit in 64 bits",
-    "0x2000 is already mapped",
-  ]
+  map.protect(0x1000, 0x3000, read_write)
+  expect map.regions().list() == [whole]
+}
+
+test "protecting across a hole changes nothing" {
+  regions = [region(0x1000, 0x1000, read_only, :zeros), region(0x3000, 0x1000, read_only, :zeros)]
+  var map = map_of(regions)
+  expect map.protect(0x1000, 0x3000, read_write) fails :unmapped(0x2000)
+  expect map.regions().list() == regions
 }

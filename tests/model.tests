@@ -48,6 +48,12 @@ fn Model.check_free(self, start: Int, end: Int) fails Error {
   }
 }
 
+fn Model.check_mapped(self, start: Int, end: Int) fails Error {
+  for page in start..end {
+    if @pages[page] is none { fail :unmapped(@address(page)) }
+  }
+}
+
 pub fn Model.place(edit self, start: Int, count: Int, first: Entry, if_occupied: IfOccupied)
     fails Error {
   if shifted(first.source, i128(count) * @page_size - 1) is none { fail :offset_overflow }
@@ -60,4 +66,11 @@ pub fn Model.place(edit self, start: Int, count: Int, first: Entry, if_occupied:
 
 pub fn Model.remove(edit self, start: Int, count: Int) {
   for page in start..start + count { @pages[page] = none }
+}
+
+pub fn Model.protect(edit self, start: Int, count: Int, permissions: Permissions) fails Error {
+  @check_mapped(start, start + count)
+  for page in start..start + count {
+    if edit @pages[page] is some(entry) { entry.permissions = permissions }
+  }
 }

@@ -67,11 +67,18 @@ fn Trial.remove(edit self, page: Int, count: Int) {
   @map.remove(@model.address(page), @bytes(count))
 }
 
+fn Trial.protect(edit self, page: Int, count: Int) {
+  permissions = @any_permissions()
+  expected = error_of(() => @model.protect(page, count, permissions))
+  expect error_of(() => @map.protect(@model.address(page), @bytes(count), permissions)) == expected
+}
+
 fn Trial.make_any_call(edit self) {
   page = @rng.below(@model.pages.size)
   count = @any_count(page)
-  match @rng.below(3) {
+  match @rng.below(4) {
     0 => @remove(page, count)
+    1 => @protect(page, count)
     else => @place(page, count)
   }
 }
