@@ -116,11 +116,58 @@ pub fn RegionMap.protect(edit self, start: u64, size: u64, permissions: Permissi
   }
 }
 
+// Moves pages, which all have to be mapped, with their permissions and the bytes that they show.
+// They may belong to several regions, and may land partly where they were.
+pub fn RegionMap.move(edit self, start: u64, size: u64, to: u64, if_occupied: IfOccupied = :reject)
+    fails Error {
+  origin = @pages(start, size)
+  target = @pages(to, size)
+  from = @tree.seek(start)
+  @check_mapped(from, origin)
+  if if_occupied is :reject and target.outside(origin) is some(claimed) {
+    @check_free(@tree.seek(claimed.first), claimed)
+  }
+
+  var parts = List<Region>()
+  for region in (Regions { tree: @tree, at: from }) {
+    part = origin.part_of(region)
+    parts.push(part.moved_to(to + (part.first - start)))
+    if part.last == origin.last { break }
+  }
+
+  _ = @clear(from, origin)
+  var hole = @clear(@tree.seek(to), target)
+  for part in parts {
+    at = @fill(hole, part)
+    hole = @tree.after(at)
+  }
+}
+
 // A run of addresses, including `last`.
 type Span { first: u64, last: u64 } where first <= last
 
 fn Span.part_of(self, region: Region) -> Region {
   region.part(max(region.first, @first), min(region.last, @last))
+}
+
+// What's left of this span without another of the same size, which can only cover one end of it.
+fn Span.outside(self, other: Span) -> Span? {
+  require @last - @first == other.last - other.first
+
+  claim every address: u64 {
+    (result is some(rest) and rest.first <= address <= rest.last)
+      == (@first <= address <= @last and not other.first <= address <= other.last)
+  }
+
+  if @first < other.first {
+    return Span { first: @first, last: min(@last, other.first - 1) }
+  }
+
+  if @last > other.last {
+    return Span { first: max(@first, other.last + 1), last: @last }
+  }
+
+  none
 }
 
 fn RegionMap.pages(self, start: u64, size: u64) -> Span fails Error {

@@ -83,3 +83,28 @@ test "protecting across a hole changes nothing" {
   expect map.protect(0x1000, 0x3000, read_write) fails :unmapped(0x2000)
   expect map.regions().list() == regions
 }
+
+test "moved pages show the same bytes, and join what they continue" {
+  var map = map_of([
+    region(0x1000, 0x3000, read_only, :file(3, 0)),
+    region(0x8000, 0x1000, read_only, :file(3, 0x2000)),
+  ])
+
+  map.move(0x2000, 0x1000, to: 0x7000)
+  expect map.regions().list() == [
+    region(0x1000, 0x1000, read_only, :file(3, 0)),
+    region(0x3000, 0x1000, read_only, :file(3, 0x2000)),
+    region(0x7000, 0x2000, read_only, :file(3, 0x1000)),
+  ]
+}
+
+test "pages may move onto themselves, but onto others only on request" {
+  code = region(0x1000, 0x1000, read_execute, :file(3, 0))
+  heap = region(0x2000, 0x1000, read_write, :zeros)
+  var map = map_of([code, heap, region(0x4000, 0x1000, no_access, :zeros)])
+  map.move(0x1000, 0x2000, to: 0x2000)
+  expect map.move(0x2000, 0x2000, to: 0x3000) fails :occupied(0x4000)
+  expect map.move(0x2000, 0x2000, to: top_page) fails :address_overflow
+  map.move(0x2000, 0x2000, to: 0x3000, if_occupied: :replace)
+  expect map.regions().list() == [code.moved_to(0x3000), heap.moved_to(0x4000)]
+}

@@ -74,3 +74,12 @@ pub fn Model.protect(edit self, start: Int, count: Int, permissions: Permissions
     if edit @pages[page] is some(entry) { entry.permissions = permissions }
   }
 }
+
+pub fn Model.move(edit self, start: Int, count: Int, to: Int, if_occupied: IfOccupied) fails Error {
+  @check_mapped(start, start + count)
+  var next = copy self
+  next.remove(start, count)
+  if if_occupied is :reject { next.check_free(to, to + count) }
+  for i in 0..count { next.pages[to + i] = @pages[start + i] }
+  self = next
+}

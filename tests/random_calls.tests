@@ -73,12 +73,24 @@ fn Trial.protect(edit self, page: Int, count: Int) {
   expect error_of(() => @map.protect(@model.address(page), @bytes(count), permissions)) == expected
 }
 
+// Half of the moves are short, so that the pages land partly where they were.
+fn Trial.move(edit self, page: Int, count: Int) {
+  highest = @model.pages.size - count
+  nearby = (page - count + @rng.below(2 * count + 1)).clamp(0, highest)
+  to = if @rng.chance(0.5) { nearby } else { @rng.below(highest + 1) }
+  (start, size, target) = (@model.address(page), @bytes(count), @model.address(to))
+  policy = @any_policy()
+  expected = error_of(() => @model.move(page, count, to, policy))
+  expect error_of(() => @map.move(start, size, target, policy)) == expected
+}
+
 fn Trial.make_any_call(edit self) {
   page = @rng.below(@model.pages.size)
   count = @any_count(page)
-  match @rng.below(4) {
+  match @rng.below(6) {
     0 => @remove(page, count)
     1 => @protect(page, count)
+    2 => @move(page, count)
     else => @place(page, count)
   }
 }
