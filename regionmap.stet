@@ -116,6 +116,21 @@ pub fn RegionMap.protect(edit self, start: u64, size: u64, permissions: Permissi
   }
 }
 
+// Changes the size of a run of pages, which all have to be mapped, and keeps its start. New pages
+// have to be free, and continue the last old one. To grow where there's no room, move it first.
+pub fn RegionMap.resize(edit self, start: u64, size: u64, new_size: u64) fails Error {
+  span = @pages(start, size)
+  last = @pages(start, new_size).last
+  @check_mapped(@tree.seek(start), span)
+  if new_size < size { @remove(start + new_size, size - new_size) }
+  if new_size <= size { return }
+
+  hole = @tree.seek(span.last + 1)
+  @check_free(hole, Span { first: span.last + 1, last })
+  region = @region_before(hole) else panic("the old pages are mapped")
+  _ = @fill(hole, region.continued_to(last) else fail :offset_overflow)
+}
+
 // Moves pages, which all have to be mapped, with their permissions and the bytes that they show.
 // They may belong to several regions, and may land partly where they were.
 pub fn RegionMap.move(edit self, start: u64, size: u64, to: u64, if_occupied: IfOccupied = :reject)
@@ -176,6 +191,8 @@ fn RegionMap.pages(self, start: u64, size: u64) -> Span fails Error {
   if size == 0 { fail :empty }
   Span { first: start, last: start.checked_add(size - 1) else fail :address_overflow }
 }
+
+fn RegionMap.region_before(self, at: Cursor) -> Region? { @tree.get(try @tree.before(at)) }
 
 // Each function below that takes a cursor expects the one that `seek` returns for the first address
 // of its span or region.

@@ -108,3 +108,25 @@ test "pages may move onto themselves, but onto others only on request" {
   map.move(0x2000, 0x2000, to: 0x3000, if_occupied: :replace)
   expect map.regions().list() == [code.moved_to(0x3000), heap.moved_to(0x4000)]
 }
+
+test "a region grows into more of its file, up to a neighbor, and shrinks again" {
+  start = region(0x1000, 0x1000, read_only, :file(3, 0))
+  neighbor = region(0x4000, 0x1000, read_only, :file(3, 0x3000))
+  var map = map_of([start, neighbor])
+  expect map.resize(0x1000, 0x1000, 0x4000) fails :occupied(0x4000)
+  map.resize(0x1000, 0x1000, 0x3000)
+  expect map.regions().list() == [region(0x1000, 0x4000, read_only, :file(3, 0))]
+  map.resize(0x1000, 0x3000, 0x1000)
+  expect map.regions().list() == [start, neighbor]
+}
+
+test "a region can't grow past the last address or the last offset, or shrink to nothing" {
+  var map = map_of([
+    region(0, 0x1000, read_only, :file(3, top_page)),
+    region(top_page, 0x1000, read_only, :zeros),
+  ])
+
+  expect map.resize(0, 0x1000, 0x2000) fails :offset_overflow
+  expect map.resize(top_page, 0x1000, 0x2000) fails :address_overflow
+  expect map.resize(top_page, 0x1000, 0) fails :empty
+}

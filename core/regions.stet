@@ -78,6 +78,18 @@ pub fn Region.moved_to(self, first: u64) -> Region {
   Region { ..self, first, last: first + (@last - @first) }
 }
 
+// The addresses after this region up to `last`, showing the next bytes of its source. Returns none
+// if the source runs out of offsets.
+pub fn Region.continued_to(self, last: u64) -> Region? {
+  require last > @last
+
+  claim (result is not none) == @source.reaches(last - @first)
+  claim if result is some(added) { added.last == last and should_join(self, added) }
+
+  if not @source.reaches(last - @first) { return none }
+  Region { ..self, last }.part(@last + 1, last)
+}
+
 // The one region that this and the next one make, if they join.
 pub fn Region.joined_to(self, next: Region) -> Region? {
   claim (result is not none) == should_join(self, next)

@@ -83,3 +83,13 @@ pub fn Model.move(edit self, start: Int, count: Int, to: Int, if_occupied: IfOcc
   for i in 0..count { next.pages[to + i] = @pages[start + i] }
   self = next
 }
+
+pub fn Model.resize(edit self, start: Int, count: Int, new_count: Int) fails Error {
+  @check_mapped(start, start + count)
+  if new_count <= count { return @remove(start + new_count, count - new_count) }
+  end = start + count
+  @check_free(end, start + new_count)
+  top = @pages[end - 1] else panic("it was checked")
+  source = shifted(top.source, @page_size) else fail :offset_overflow
+  @place(end, new_count - count, Entry { ..top, source }, :reject)
+}

@@ -84,13 +84,21 @@ fn Trial.move(edit self, page: Int, count: Int) {
   expect error_of(() => @map.move(start, size, target, policy)) == expected
 }
 
+fn Trial.resize(edit self, page: Int, count: Int) {
+  new_count = @any_count(page)
+  (start, size, new_size) = (@model.address(page), @bytes(count), @bytes(new_count))
+  expected = error_of(() => @model.resize(page, count, new_count))
+  expect error_of(() => @map.resize(start, size, new_size)) == expected
+}
+
 fn Trial.make_any_call(edit self) {
   page = @rng.below(@model.pages.size)
   count = @any_count(page)
-  match @rng.below(6) {
+  match @rng.below(8) {
     0 => @remove(page, count)
     1 => @protect(page, count)
     2 => @move(page, count)
+    3 => @resize(page, count)
     else => @place(page, count)
   }
 }
