@@ -5,6 +5,7 @@
 
 pub module
 
+import ./core/faults
 import ./core/regions as core { last_address }
 import ./core/tree { Cursor, Tree }
 
@@ -12,13 +13,15 @@ pub type Access = core.Access
 pub type Permissions = core.Permissions
 pub type Source = core.Source
 pub type Region = core.Region
+pub type PageSize = faults.PageSize
+pub type Page = faults.Page
+pub type Refusal = faults.Refusal
+pub type Fault = faults.Fault
 
 pub const no_access: Permissions = Permissions {}
 pub const read_only: Permissions = Permissions { can_load: true }
 pub const read_write: Permissions = Permissions { can_load: true, can_store: true }
 pub const read_execute: Permissions = Permissions { can_load: true, can_fetch: true }
-
-pub type PageSize = u64 where it.is_power_of_two()
 
 // What to do about regions that are in the way.
 pub type IfOccupied = reject | replace
@@ -76,6 +79,15 @@ pub Regions is Iterator {
     @at = @tree.after(@at)
     region
   }
+}
+
+// Says what a fault means, and changes nothing.
+pub fn RegionMap.decide(self, address: u64, access: Access) -> Fault {
+  claim never allocates
+
+  page = faults.page_start(address, @page_size)
+  region = @region_at(page) else return :refuse(:unmapped)
+  faults.in_region(region, page, access)
 }
 
 // Maps pages to a source, whose given byte appears at `start`.

@@ -130,3 +130,11 @@ test "a region can't grow past the last address or the last offset, or shrink to
   expect map.resize(top_page, 0x1000, 0x2000) fails :address_overflow
   expect map.resize(top_page, 0x1000, 0) fails :empty
 }
+
+test "a fault yields its page's offset in the file, or says why not" {
+  map = map_of([region(0x1000, 0x3000, read_execute, :file(3, 0x200))])
+  page = Page { start: 0x3000, permissions: read_execute, source: :file(3, 0x2200) }
+  expect map.decide(each(0x3000, 0x3fff), each(:load, :fetch)) == :supply(page)
+  expect map.decide(0x3000, :store) == :refuse(:denied(read_execute))
+  expect map.decide(each(0, 0xfff, 0x4000, last_address), :load) == :refuse(:unmapped)
+}

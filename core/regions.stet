@@ -7,6 +7,10 @@ pub type Access = load | store | fetch
 pub data Permissions { can_load: Bool = false, can_store: Bool = false, can_fetch: Bool = false }
 
 pub fn Permissions.allow(self, access: Access) -> Bool {
+  claim if access is :load { result == @can_load }
+  claim if access is :store { result == @can_store }
+  claim if access is :fetch { result == @can_fetch }
+
   match access {
     :load => @can_load
     :store => @can_store

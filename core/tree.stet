@@ -149,6 +149,7 @@ pub fn Tree.insert(edit self, at: Cursor, region: Region) -> Cursor {
 fn Tree.insert_item(edit self, wanted: Cursor, key: u64, item: u32) -> Cursor {
   var at = wanted
   if @node(at.node).size == width {
+    // allow(may-not-terminate): each call is a level nearer the root.
     right = @split(at.node)
     if at.slot >= width / 2 { at = Cursor { node: right, slot: at.slot - width / 2 } }
   }
@@ -203,6 +204,7 @@ fn Tree.remove_item(edit self, at: Cursor) {
   if size > 0 and at.slot == size { @report_highest(at.node) }
 
   if @node(at.node).parent is some(parent) {
+    // allow(may-not-terminate): each call is a level nearer the root.
     if size < min_size { @refill(at.node, parent) }
   } else if size == 1 and @height > 0 {
     @remove_root()

@@ -1,7 +1,7 @@
 // A slow, plain version of the map, which has no regions and no tree: just a list that says what
 // each page shows. It calls none of the package's code, and its arithmetic is too wide to overflow.
 
-import regionmap { Error, IfOccupied, Permissions, Region, Source }
+import regionmap { Access, Error, Fault, IfOccupied, Page, Permissions, Region, Source }
 
 pub data Entry { permissions: Permissions, source: Source }
 
@@ -92,4 +92,16 @@ pub fn Model.resize(edit self, start: Int, count: Int, new_count: Int) fails Err
   top = @pages[end - 1] else panic("it was checked")
   source = shifted(top.source, @page_size) else fail :offset_overflow
   @place(end, new_count - count, Entry { ..top, source }, :reject)
+}
+
+fn is_allowed(permissions: Permissions, access: Access) -> Bool {
+  (access is :load and permissions.can_load)
+    or (access is :store and permissions.can_store)
+    or (access is :fetch and permissions.can_fetch)
+}
+
+pub fn Model.fault(self, page: Int, access: Access) -> Fault {
+  Entry { permissions, source } = @pages[page] else return :refuse(:unmapped)
+  if not is_allowed(permissions, access) { return :refuse(:denied(permissions)) }
+  :supply(Page { start: @address(page), permissions, source })
 }

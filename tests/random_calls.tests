@@ -1,7 +1,7 @@
 // Makes the same random calls on the map and on the model, and compares all that can be seen.
 
 import random { Rng }
-import regionmap { Error, IfOccupied, Permissions, RegionMap, Source }
+import regionmap { Access, Error, IfOccupied, Permissions, RegionMap, Source }
 import ./model { Entry, Model }
 
 type Trial { map: RegionMap, model: Model, rng: Rng, longest_run: Int }
@@ -91,14 +91,21 @@ fn Trial.resize(edit self, page: Int, count: Int) {
   expect error_of(() => @map.resize(start, size, new_size)) == expected
 }
 
+fn Trial.fault(edit self, page: Int) {
+  address = @model.address(page) + u64(@rng.below(Int(@model.page_size)))
+  access = Access.all[@rng.below(3)]
+  expect @map.decide(address, access) == @model.fault(page, access)
+}
+
 fn Trial.make_any_call(edit self) {
   page = @rng.below(@model.pages.size)
   count = @any_count(page)
-  match @rng.below(8) {
+  match @rng.below(10) {
     0 => @remove(page, count)
     1 => @protect(page, count)
     2 => @move(page, count)
     3 => @resize(page, count)
+    4 | 5 => @fault(page)
     else => @place(page, count)
   }
 }
