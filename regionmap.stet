@@ -39,6 +39,8 @@ pub type Error =
   | occupied(u64)
   // This is the lowest address that had to be mapped, and isn't.
   | unmapped(u64)
+  // A stack would grow into the guard gap above another region.
+  | guard_gap
 
 Error is Shown {
   fn text(self) -> Text {
@@ -49,14 +51,16 @@ Error is Shown {
       :offset_overflow => "the source's offsets don't fit in 64 bits"
       :occupied(address) => "0x{address.hex(1)} is already mapped"
       :unmapped(address) => "0x{address.hex(1)} isn't mapped"
+      :guard_gap => "the stack would grow into the guard gap above another region"
     }
   }
 }
 
-pub type RegionMap { tree: Tree, pub readonly page_size: PageSize }
+pub type RegionMap { tree: Tree, pub readonly page_size: PageSize, pub readonly guard_gap: u64 }
 
-pub fn RegionMap.new(page_size: PageSize = 4096) -> RegionMap {
-  RegionMap { tree: Tree.new(), page_size }
+// The guard gap is how many bytes above each region no stack may grow into. Its default is Linux's.
+pub fn RegionMap.new(page_size: PageSize = 4096, guard_gap: u64 = 1 << 20) -> RegionMap {
+  RegionMap { tree: Tree.new(), page_size, guard_gap }
 }
 
 pub fn RegionMap.region_count(self) -> Int { @tree.size() }
@@ -81,13 +85,25 @@ pub Regions is Iterator {
   }
 }
 
-// Says what a fault means, and changes nothing.
+// Says what a fault means, and if it extends a stack, adds the new pages to the map.
+pub fn RegionMap.fault(edit self, address: u64, access: Access) -> Fault {
+  claim result == (old self).decide(address, access)
+  claim result is :extend_stack(_) or identical(self, old self)
+
+  fault = @decide(address, access)
+  if fault is :extend_stack(added) { _ = @fill(@tree.seek(added.first), added) }
+  fault
+}
+
+// Says what `fault` would, and changes nothing.
 pub fn RegionMap.decide(self, address: u64, access: Access) -> Fault {
   claim never allocates
 
   page = faults.page_start(address, @page_size)
-  region = @region_at(page) else return :refuse(:unmapped)
-  faults.in_region(region, page, access)
+  at = @tree.seek(page)
+  region = @tree.get(at) else return :refuse(:unmapped)
+  if region.first <= page { return faults.in_region(region, page, access) }
+  faults.in_hole(@region_before(at), region, page, access, @page_size, @guard_gap)
 }
 
 // Maps pages to a source, whose given byte appears at `start`.
@@ -137,9 +153,16 @@ pub fn RegionMap.resize(edit self, start: u64, size: u64, new_size: u64) fails E
   if new_size < size { @remove(start + new_size, size - new_size) }
   if new_size <= size { return }
 
-  hole = @tree.seek(span.last + 1)
-  @check_free(hole, Span { first: span.last + 1, last })
-  region = @region_before(hole) else panic("the old pages are mapped")
+  added = Span { first: span.last + 1, last }
+  hole = @tree.seek(added.first)
+  @check_free(hole, added)
+  top = @tree.seek(span.last)
+  region = @tree.get(top) else panic("the old pages are mapped")
+  if region.source is :stack(_)
+      and faults.is_guarded(added.first, @region_before(top), @guard_gap) {
+    fail :guard_gap
+  }
+
   _ = @fill(hole, region.continued_to(last) else fail :offset_overflow)
 }
 

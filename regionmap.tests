@@ -61,6 +61,7 @@ test message {
   :offset_overflow  => "the source's offsets don't fit in 64 bits"
   :occupied(0x2000) => "0x2000 is already mapped"
   :unmapped(0x2000) => "0x2000 isn't mapped"
+  :guard_gap        => "the stack would grow into the guard gap above another region"
 }
 
 test "protecting the middle of a region splits it, and undoing that joins it" {
@@ -137,4 +138,43 @@ test "a fault yields its page's offset in the file, or says why not" {
   expect map.decide(each(0x3000, 0x3fff), each(:load, :fetch)) == :supply(page)
   expect map.decide(0x3000, :store) == :refuse(:denied(read_execute))
   expect map.decide(each(0, 0xfff, 0x4000, last_address), :load) == :refuse(:unmapped)
+}
+
+test "a stack grows down to the guard gap and no further" {
+  neighbor = region(0x1000, 0x1000, each(read_write, no_access), each(:zeros, :stack(0)))
+  var map = map_of([neighbor, region(0x20_0000, 0x1000, read_write, :stack(0x80_0000))])
+  expect map.fault(0x10_1fff, :store) == :refuse(:guard_gap)
+  expect map.fault(0x10_2000, :fetch) == :refuse(:denied(read_write))
+  expect map.fault(0x10_2008, :store)
+    == :extend_stack(region(0x10_2000, 0xf_e000, read_write, :stack(0x70_2000)))
+
+  expect map.fault(0x10_1fff, :store) == :refuse(:guard_gap)
+  expect map.regions().list()
+    == [neighbor, region(0x10_2000, 0xf_f000, read_write, :stack(0x70_2000))]
+}
+
+test "a stack keeps its limit when it's split and moved" {
+  var map = map_of([region(0x40_0000, 0x3000, read_write, :stack(0x2000))])
+  map.protect(0x40_1000, 0x1000, read_only)
+  map.move(0x40_0000, 0x3000, to: 0x80_0000)
+  expect map.fault(0x7f_e000, :store) is :extend_stack(_)
+  expect map.fault(each(0x7f_dfff, 0x6f_e000), :store) == :refuse(:stack_overflow)
+  expect map.fault(each(0x6f_dfff, 0), :store) == :refuse(:unmapped)
+}
+
+test "a stack can't be resized into the guard gap either" {
+  var map = map_of([region(0, 0x1000, read_only, :zeros)])
+  map.place(0xf_f000, 0x1000, read_write, :stack(0))
+  expect map.resize(0xf_f000, 0x1000, 0x2000) fails :guard_gap
+  map.move(0xf_f000, 0x1000, to: 0x10_0000)
+  map.resize(0x10_0000, 0x1000, 0x2000)
+  expect map.region_at(0x10_1000) == region(0x10_0000, 0x2000, read_write, :stack(0))
+}
+
+test "the widest guard gap doesn't wrap around" {
+  var map = RegionMap.new(guard_gap: last_address)
+  map.place(top_page, 0x1000, read_write, :stack(top_page))
+  expect map.decide(0, :load) == :extend_stack(region(0, top_page, read_write, :stack(0)))
+  map.place(0x1000, 0x1000, read_write, :zeros)
+  expect map.fault(top_page - 1, :load) == :refuse(:guard_gap)
 }

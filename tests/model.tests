@@ -6,7 +6,7 @@ import regionmap { Access, Error, Fault, IfOccupied, Page, Permissions, Region, 
 pub data Entry { permissions: Permissions, source: Source }
 
 // Covers the pages from the address `base` up. Its methods count in those pages.
-pub data Model { base: u64, page_size: u64, pages: List<Entry?> }
+pub data Model { base: u64, page_size: u64, guard_gap: u64, pages: List<Entry?> }
 
 pub fn Model.address(self, page: Int) -> u64 { @base + u64(page) * @page_size }
 
@@ -54,6 +54,16 @@ fn Model.check_mapped(self, start: Int, end: Int) fails Error {
   }
 }
 
+fn Model.is_guarded(self, page: Int, by_pages_below: Int) -> Bool {
+  for other in reverse 0..by_pages_below {
+    between = i128(page - other - 1) * @page_size
+    if between >= @guard_gap { break }
+    if @pages[other] is not none { return true }
+  }
+
+  false
+}
+
 pub fn Model.place(edit self, start: Int, count: Int, first: Entry, if_occupied: IfOccupied)
     fails Error {
   if shifted(first.source, i128(count) * @page_size - 1) is none { fail :offset_overflow }
@@ -90,6 +100,9 @@ pub fn Model.resize(edit self, start: Int, count: Int, new_count: Int) fails Err
   end = start + count
   @check_free(end, start + new_count)
   top = @pages[end - 1] else panic("it was checked")
+  var bottom = end - 1
+  while @continues(bottom) { bottom -= 1 }
+  if top.source is :stack(_) and @is_guarded(end, by_pages_below: bottom) { fail :guard_gap }
   source = shifted(top.source, @page_size) else fail :offset_overflow
   @place(end, new_count - count, Entry { ..top, source }, :reject)
 }
@@ -100,8 +113,24 @@ fn is_allowed(permissions: Permissions, access: Access) -> Bool {
     or (access is :fetch and permissions.can_fetch)
 }
 
-pub fn Model.fault(self, page: Int, access: Access) -> Fault {
-  Entry { permissions, source } = @pages[page] else return :refuse(:unmapped)
+pub fn Model.fault(edit self, page: Int, access: Access) -> Fault {
+  Entry { permissions, source } = @pages[page] else return @grow_stack_to(page, access)
   if not is_allowed(permissions, access) { return :refuse(:denied(permissions)) }
   :supply(Page { start: @address(page), permissions, source })
+}
+
+fn Model.grow_stack_to(edit self, page: Int, access: Access) -> Fault {
+  count = @pages[page..].find_where(entry => entry is not none) else return :refuse(:unmapped)
+  Entry { permissions, source } = @pages[page + count] else panic("it was just found")
+  :stack(room) = source else return :refuse(:unmapped)
+  left = i128(room) - i128(count) * @page_size
+  if left < -i128(@guard_gap) and left < -i128(@page_size) { return :refuse(:unmapped) }
+  if left < 0 { return :refuse(:stack_overflow) }
+  if @is_guarded(page, by_pages_below: page) { return :refuse(:guard_gap) }
+  if not is_allowed(permissions, access) { return :refuse(:denied(permissions)) }
+
+  bottom = Source.stack(u64(left))
+  @place(page, count, Entry { permissions, source: bottom }, :reject) catch _ { panic("it's free") }
+  last = @address(page + count) - 1
+  :extend_stack(Region { first: @address(page), last, permissions, source: bottom })
 }

@@ -11,8 +11,9 @@ fn Trial.new(seed: u32, page_count: Size, longest_run: Int) -> Trial {
   var rng = random.new(seed)
   page_size = u64(1) << [0, 12, 16][rng.below(3)]
   base = if rng.chance(0.5) { 0 } else { u64.max_value() - (u64(page_count) * page_size - 1) }
-  model = Model { base, page_size, pages: List.filled(page_count, none) }
-  Trial { map: RegionMap.new(page_size), model, rng, longest_run }
+  guard_gap = [0, 1, page_size, page_size + 1, 3 * page_size][rng.below(5)]
+  model = Model { base, page_size, guard_gap, pages: List.filled(page_count, none) }
+  Trial { map: RegionMap.new(page_size, guard_gap), model, rng, longest_run }
 }
 
 fn Trial.bytes(self, pages: Int) -> u64 { u64(pages) * @model.page_size }
@@ -94,7 +95,7 @@ fn Trial.resize(edit self, page: Int, count: Int) {
 fn Trial.fault(edit self, page: Int) {
   address = @model.address(page) + u64(@rng.below(Int(@model.page_size)))
   access = Access.all[@rng.below(3)]
-  expect @map.decide(address, access) == @model.fault(page, access)
+  expect @map.fault(address, access) == @model.fault(page, access)
 }
 
 fn Trial.make_any_call(edit self) {
