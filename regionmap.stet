@@ -115,6 +115,8 @@ pub fn RegionMap.place(
   source: Source,
   if_occupied: IfOccupied = :reject,
 ) fails Error {
+  claim if fails { identical(self, old self) }
+
   span = @pages(start, size)
   if not source.reaches(size - 1) { fail :offset_overflow }
   at = @tree.seek(start)
@@ -124,12 +126,16 @@ pub fn RegionMap.place(
 
 // Unmaps pages. It's fine if some or all of them weren't mapped.
 pub fn RegionMap.remove(edit self, start: u64, size: u64) fails Error {
+  claim if fails { identical(self, old self) }
+
   span = @pages(start, size)
   _ = @clear(@tree.seek(start), span)
 }
 
 // Changes the permissions of pages, which all have to be mapped.
 pub fn RegionMap.protect(edit self, start: u64, size: u64, permissions: Permissions) fails Error {
+  claim if fails { identical(self, old self) }
+
   span = @pages(start, size)
   var at = @tree.seek(start)
   @check_mapped(at, span)
@@ -147,6 +153,8 @@ pub fn RegionMap.protect(edit self, start: u64, size: u64, permissions: Permissi
 // Changes the size of a run of pages, which all have to be mapped, and keeps its start. New pages
 // have to be free, and continue the last old one. To grow where there's no room, move it first.
 pub fn RegionMap.resize(edit self, start: u64, size: u64, new_size: u64) fails Error {
+  claim if fails { identical(self, old self) }
+
   span = @pages(start, size)
   last = @pages(start, new_size).last
   @check_mapped(@tree.seek(start), span)
@@ -170,6 +178,8 @@ pub fn RegionMap.resize(edit self, start: u64, size: u64, new_size: u64) fails E
 // They may belong to several regions, and may land partly where they were.
 pub fn RegionMap.move(edit self, start: u64, size: u64, to: u64, if_occupied: IfOccupied = :reject)
     fails Error {
+  claim if fails { identical(self, old self) }
+
   origin = @pages(start, size)
   target = @pages(to, size)
   from = @tree.seek(start)
