@@ -28,6 +28,8 @@ pub type Source =
 
 // Whether there is a byte `distance` further on, which there isn't if its offset would overflow.
 pub fn Source.reaches(self, distance: u64) -> Bool {
+  claim result != (self is :file(_, start) | :stack(start) and start + distance >= 1 << 64)
+
   match self {
     :zeros => true
     :file(_, offset) | :stack(offset) => distance <= last_address - offset
