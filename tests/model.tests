@@ -10,6 +10,11 @@ pub data Model { base: u64, page_size: u64, guard_gap: u64, pages: List<Entry?> 
 
 pub fn Model.address(self, page: Int) -> u64 { @base + u64(page) * @page_size }
 
+pub fn error_of(call: fn() fails Error) -> Error? {
+  call() catch error { return error }
+  none
+}
+
 // The byte that lies some way after (or before) another in its source, if there is one.
 pub fn shifted(source: Source, bytes: i128) -> Source? {
   match source {
@@ -107,7 +112,7 @@ pub fn Model.resize(edit self, start: Int, count: Int, new_count: Int) fails Err
   @place(end, new_count - count, Entry { ..top, source }, :reject)
 }
 
-fn is_allowed(permissions: Permissions, access: Access) -> Bool {
+pub fn is_allowed(permissions: Permissions, access: Access) -> Bool {
   (access is :load and permissions.can_load)
     or (access is :store and permissions.can_store)
     or (access is :fetch and permissions.can_fetch)

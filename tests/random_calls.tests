@@ -2,7 +2,7 @@
 
 import random { Rng }
 import regionmap { Access, Error, IfOccupied, Permissions, RegionMap, Source }
-import ./model { Entry, Model }
+import ./model { Entry, Model, error_of }
 
 type Trial { map: RegionMap, model: Model, rng: Rng, longest_run: Int }
 
@@ -49,11 +49,6 @@ fn Trial.any_source(edit self, page: Int) -> Source {
 
 fn Trial.any_policy(edit self) -> IfOccupied {
   if @rng.chance(0.5) { :reject } else { :replace }
-}
-
-fn error_of(call: fn() fails Error) -> Error? {
-  call() catch error { return error }
-  none
 }
 
 fn Trial.place(edit self, page: Int, count: Int) {
@@ -138,4 +133,25 @@ test "a map with a deep tree agrees with the model" {
     for _ in 0..250 { trial.make_any_call() }
     trial.compare()
   }
+}
+
+test "a deep tree and its copy go their own ways" {
+  var parent = Trial.new(u32(each(0..3)), 3000, 3)
+  for _ in 0..2500 { parent.make_any_call() }
+
+  // This leaves vacant nodes and regions, which both maps will reuse.
+  parent.remove(1000, 500)
+  expect parent.map.region_count() > 256
+  var child = Trial { ..parent, rng: random.new(99) }
+  for _ in 0..10 {
+    for _ in 0..200 {
+      parent.make_any_call()
+      child.make_any_call()
+    }
+
+    parent.compare()
+    child.compare()
+  }
+
+  expect parent.map.regions().list() != child.map.regions().list()
 }
