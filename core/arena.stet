@@ -1,19 +1,59 @@
 // Values that are named by a small number, which is reused once its value has been released.
 
-pub type Arena<T: Plain> { pub items: List<T> = [], vacant: List<u32> = [] }
+// It's as wide as a list's size, so memory runs out before the ids do.
+pub type Id = Size
 
-pub fn Arena.new() -> Arena<T> { Arena {} }
+pub type Arena<T: Plain> { pub items: List<T> = [], vacant: List<Id> = [] }
 
-pub fn Arena.add(edit self, take item: T) -> u32 {
+pub fn Arena.new() -> Arena<T> {
+  claim result.is_sound() and result.in_use() == 0 and result.items.size == 0
+
+  Arena {}
+}
+
+pub fn Arena.add(edit self, take item: T) -> Id {
+  proved require @is_sound()
+
+  claim @is_sound() and @in_use() == (old self).in_use() + 1
+  claim @has(result) and not (old self).has(result) and identical(@items[result], item)
+  claim every id: Id { id == result or @has(id) == (old self).has(id) }
+  claim every id: Id {
+    if (old self).has(id) { identical(@items[id], (old @items)[id]) }
+  }
+
   if @vacant.pop() is some(id) {
     @items[id] = item
     return id
   }
 
   @items.push(item)
-  u32(@items.size - 1)
+  @items.size - 1
 }
 
-pub fn Arena.release(edit self, id: u32) { @vacant.push(id) }
+pub fn Arena.release(edit self, released: Id) {
+  proved require @is_sound() and @has(released)
+
+  claim @is_sound() and @in_use() == (old self).in_use() - 1 and identical(@items, old @items)
+  claim every id: Id { @has(id) == ((old self).has(id) and id != released) }
+
+  @vacant.push(released)
+}
 
 pub fn Arena.in_use(self) -> Int { @items.size - @vacant.size }
+
+// Whether an id is in use.
+pub spec fn Arena.has(self, id: Id) -> Bool { id < @items.size and not is_among(@vacant, id) }
+
+pub spec fn Arena.is_sound(self) -> Bool { are_distinct_ids(@vacant, @items.size) }
+
+spec fn is_among(ids: [Id], id: Id) -> Bool {
+  opaque
+  ids.has(id)
+}
+
+spec fn are_distinct_ids(ids: [Id], limit: Int) -> Bool {
+  opaque
+  every j in 0..ids.size {
+    ids[j] < limit and every i in 0..j { ids[i] != ids[j] }
+  }
+}

@@ -4,7 +4,7 @@
 // which is the only one that could grow down to it. Changes are made at a Cursor, so a caller that
 // works on a region and its neighbors descends only once.
 
-import ./arena { Arena }
+import ./arena { Arena, Id }
 import ./regions { Region, last_address }
 
 // Node.slot_for is written for this width.
@@ -19,13 +19,13 @@ const min_size = width / 4
 // last_address, so that a search needn't read the size.
 type Node {
   keys: [u64; width] = [last_address; width],
-  items: [u32; width] = [0; width],
+  items: [Id; width] = [0; width],
   size: u8 = 0,
   is_leaf: Bool,
-  parent: u32? = none,
+  parent: Id? = none,
   // The neighbors at the same depth, whatever their parents are.
-  previous: u32? = none,
-  next: u32? = none,
+  previous: Id? = none,
+  next: Id? = none,
 }
 
 // The first slot whose key is at least `key`, given that there is one. It picks one of four groups
@@ -35,13 +35,13 @@ inline fn Node.slot_for(self, key: u64) -> Int {
   group + Int(@keys[group] < key) + Int(@keys[group + 1] < key) + Int(@keys[group + 2] < key)
 }
 
-fn Node.slot_of(self, child: u32) -> Int {
+fn Node.slot_of(self, child: Id) -> Int {
   @items[..@size].find(child) else panic("a node is among its parent's items")
 }
 
 fn Node.highest(self) -> u64 { @keys[@size - 1] }
 
-fn Node.insert(edit self, slot: Int, key: u64, item: u32) {
+fn Node.insert(edit self, slot: Int, key: u64, item: Id) {
   for i in reverse slot..Int(@size) {
     @keys[i + 1] = @keys[i]
     @items[i + 1] = @items[i]
@@ -52,7 +52,7 @@ fn Node.insert(edit self, slot: Int, key: u64, item: u32) {
   @size += 1
 }
 
-fn Node.remove(edit self, slot: Int) -> (u64, u32) {
+fn Node.remove(edit self, slot: Int) -> (u64, Id) {
   removed = (@keys[slot], @items[slot])
   @size -= 1
   for i in slot..Int(@size) {
@@ -66,12 +66,12 @@ fn Node.remove(edit self, slot: Int) -> (u64, u32) {
 
 // The position of a region, or the end, which is just past the last slot of the last leaf.
 // Inserting or removing a region spoils every cursor but the one that the call returns.
-pub type Cursor { node: u32, slot: Int }
+pub type Cursor { node: Id, slot: Int }
 
 pub type Tree {
   nodes: Arena<Node>,
   regions: Arena<Region>,
-  root: u32,
+  root: Id,
   // How many levels of branches there are above the leaves.
   height: Size = 0,
   // No key is above this, and unless the tree is empty, it's the highest key.
@@ -86,7 +86,7 @@ pub fn Tree.new() -> Tree {
 
 pub fn Tree.size(self) -> Int { @regions.in_use() }
 
-fn Tree.node(self, id: u32) -> edit Node { @nodes.items[id] }
+fn Tree.node(self, id: Id) -> edit Node { @nodes.items[id] }
 
 // Finds the first region that ends at or above an address.
 pub fn Tree.seek(self, address: u64) -> Cursor {
@@ -146,7 +146,7 @@ pub fn Tree.insert(edit self, at: Cursor, region: Region) -> Cursor {
   @insert_item(at, region.last, id)
 }
 
-fn Tree.insert_item(edit self, wanted: Cursor, key: u64, item: u32) -> Cursor {
+fn Tree.insert_item(edit self, wanted: Cursor, key: u64, item: Id) -> Cursor {
   var at = wanted
   if @node(at.node).size == width {
     // allow(may-not-terminate): each call is a level nearer the root.
@@ -160,13 +160,13 @@ fn Tree.insert_item(edit self, wanted: Cursor, key: u64, item: u32) -> Cursor {
 }
 
 // Adds an item to a node that has room for it.
-fn Tree.put(edit self, at: Cursor, key: u64, item: u32) {
+fn Tree.put(edit self, at: Cursor, key: u64, item: Id) {
   @node(at.node).insert(at.slot, key, item)
   if not @node(at.node).is_leaf { @node(item).parent = at.node }
 }
 
 // Moves the upper half of a full node to a new one, which it returns.
-fn Tree.split(edit self, left: u32) -> u32 {
+fn Tree.split(edit self, left: Id) -> Id {
   parent = @node(left).parent else @add_root()
   next = @node(left).next
   right = @nodes.add(Node { is_leaf: @node(left).is_leaf, previous: left, next })
@@ -180,7 +180,7 @@ fn Tree.split(edit self, left: u32) -> u32 {
   right
 }
 
-fn Tree.add_root(edit self) -> u32 {
+fn Tree.add_root(edit self) -> Id {
   child = @root
   @root = @nodes.add(Node { is_leaf: false })
   @put(Cursor { node: @root, slot: 0 }, @node(child).highest(), child)
@@ -212,7 +212,7 @@ fn Tree.remove_item(edit self, at: Cursor) {
 }
 
 // Merges a node that's too small with a sibling, or evens them out if they'd fill a node.
-fn Tree.refill(edit self, small: u32, parent: u32) {
+fn Tree.refill(edit self, small: Id, parent: Id) {
   slot = max(@node(parent).slot_of(small) - 1, 0)
   (left, right) = (@node(parent).items[slot], @node(parent).items[slot + 1])
   total = @node(left).size + @node(right).size
@@ -237,7 +237,7 @@ fn Tree.remove_root(edit self) {
 }
 
 // Moves items between two neighbors until the left one has `left_size`.
-fn Tree.share(edit self, left: u32, right: u32, left_size: Int) {
+fn Tree.share(edit self, left: Id, right: Id, left_size: Int) {
   for slot in reverse left_size..Int(@node(left).size) {
     (key, item) = @node(left).remove(slot)
     @put(Cursor { node: right, slot: 0 }, key, item)
@@ -250,7 +250,7 @@ fn Tree.share(edit self, left: u32, right: u32, left_size: Int) {
 }
 
 // Passes a node's highest key up to each ancestor that records it.
-fn Tree.report_highest(edit self, changed: u32) {
+fn Tree.report_highest(edit self, changed: Id) {
   key = @node(changed).highest()
   var child = changed
   while @node(child).parent is some(id) {

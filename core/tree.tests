@@ -14,10 +14,10 @@ fn Tree.add(edit self, region: Region) {
 
 // Checks the tree's shape, that it has just these regions, and that each way of finding them works.
 fn Tree.expect_holds(self, regions: [Region]) {
-  var level: List<u32> = [@root], node_count = 0
+  var level: List<Id> = [@root], node_count = 0
   expect @node(@root).parent is none
   for depth in 0..=@height {
-    var below = List<u32>()
+    var below = List<Id>()
     for i, id in level {
       node = @node(id)
       expect node.is_leaf == (depth == @height)
