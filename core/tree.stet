@@ -5,63 +5,22 @@
 // works on a region and its neighbors descends only once.
 
 import ./arena { Arena, Id }
-import ./regions { Region, last_address }
-
-// Node.slot_for is written for this width.
-const width = 16
+import ./entries { Entries, width }
+import ./regions { Region }
 
 // The fewest items in a node other than the root. It's well under half, so that adding and removing
 // one region over and over doesn't split and merge a node each time.
 const min_size = width / 4
 
 // In a leaf, an item is the id of a region and its key is that region's last address. In a branch,
-// an item is the id of a node and its key is the highest key in that node. Unused keys are
-// last_address, so that a search needn't read the size.
+// an item is the id of a node and its key is the highest key in that node.
 type Node {
-  keys: [u64; width] = [last_address; width],
-  items: [Id; width] = [0; width],
-  size: u8 = 0,
+  entries: Entries = Entries.new(),
   is_leaf: Bool,
   parent: Id? = none,
   // The neighbors at the same depth, whatever their parents are.
   previous: Id? = none,
   next: Id? = none,
-}
-
-// The first slot whose key is at least `key`, given that there is one. It picks one of four groups
-// and then one of four slots, without a branch, since a fault's address is hard to predict.
-inline fn Node.slot_for(self, key: u64) -> Int {
-  group = 4 * (Int(@keys[3] < key) + Int(@keys[7] < key) + Int(@keys[11] < key))
-  group + Int(@keys[group] < key) + Int(@keys[group + 1] < key) + Int(@keys[group + 2] < key)
-}
-
-fn Node.slot_of(self, child: Id) -> Int {
-  @items[..@size].find(child) else panic("a node is among its parent's items")
-}
-
-fn Node.highest(self) -> u64 { @keys[@size - 1] }
-
-fn Node.insert(edit self, slot: Int, key: u64, item: Id) {
-  for i in reverse slot..Int(@size) {
-    @keys[i + 1] = @keys[i]
-    @items[i + 1] = @items[i]
-  }
-
-  @keys[slot] = key
-  @items[slot] = item
-  @size += 1
-}
-
-fn Node.remove(edit self, slot: Int) -> (u64, Id) {
-  removed = (@keys[slot], @items[slot])
-  @size -= 1
-  for i in slot..Int(@size) {
-    @keys[i] = @keys[i + 1]
-    @items[i] = @items[i + 1]
-  }
-
-  @keys[@size] = last_address
-  removed
 }
 
 // The position of a region, or the end, which is just past the last slot of the last leaf.
@@ -94,26 +53,26 @@ pub fn Tree.seek(self, address: u64) -> Cursor {
   var id = @root
   for _ in 0..@height {
     branch = @node(id)
-    id = branch.items[branch.slot_for(address)]
+    id = branch.entries.items[branch.entries.slot_for(address)]
   }
 
-  Cursor { node: id, slot: @node(id).slot_for(address) }
+  Cursor { node: id, slot: @node(id).entries.slot_for(address) }
 }
 
 fn Tree.end(self) -> Cursor {
   var id = @root
   for _ in 0..@height {
     branch = @node(id)
-    id = branch.items[branch.size - 1]
+    id = branch.entries.items[branch.entries.size - 1]
   }
 
-  Cursor { node: id, slot: @node(id).size }
+  Cursor { node: id, slot: @node(id).entries.size }
 }
 
 // Returns none at the end.
 pub fn Tree.get(self, at: Cursor) -> Region? {
   leaf = @node(at.node)
-  if at.slot < leaf.size { @regions.items[leaf.items[at.slot]] } else { none }
+  if at.slot < leaf.entries.size { @regions.items[leaf.entries.items[at.slot]] } else { none }
 }
 
 // The cursor mustn't be at the end.
@@ -122,21 +81,25 @@ pub fn Tree.after(self, at: Cursor) -> Cursor { @settled(Cursor { ..at, slot: at
 pub fn Tree.before(self, at: Cursor) -> Cursor? {
   if at.slot > 0 { return Cursor { ..at, slot: at.slot - 1 } }
   previous = try @node(at.node).previous
-  Cursor { node: previous, slot: @node(previous).size - 1 }
+  Cursor { node: previous, slot: @node(previous).entries.size - 1 }
 }
 
 // Takes a cursor that has run off its leaf to the start of the next one.
 fn Tree.settled(self, at: Cursor) -> Cursor {
   leaf = @node(at.node)
-  if at.slot == leaf.size and leaf.next is some(next) { Cursor { node: next, slot: 0 } } else { at }
+  if at.slot == leaf.entries.size and leaf.next is some(next) {
+    Cursor { node: next, slot: 0 }
+  } else {
+    at
+  }
 }
 
 // Replaces a region by one that lies between the same neighbors.
 pub fn Tree.set(edit self, at: Cursor, region: Region) {
   edit leaf = @node(at.node)
-  id = leaf.items[at.slot]
-  leaf.keys[at.slot] = region.last
-  if at.slot == leaf.size - 1 { @report_highest(at.node) }
+  id = leaf.entries.items[at.slot]
+  leaf.entries.set_key(at.slot, region.last)
+  if at.slot == leaf.entries.size - 1 { @report_highest(at.node) }
   @regions.items[id] = region
 }
 
@@ -148,20 +111,20 @@ pub fn Tree.insert(edit self, at: Cursor, region: Region) -> Cursor {
 
 fn Tree.insert_item(edit self, wanted: Cursor, key: u64, item: Id) -> Cursor {
   var at = wanted
-  if @node(at.node).size == width {
+  if @node(at.node).entries.size == width {
     // allow(may-not-terminate): each call is a level nearer the root.
     right = @split(at.node)
     if at.slot >= width / 2 { at = Cursor { node: right, slot: at.slot - width / 2 } }
   }
 
   @put(at, key, item)
-  if at.slot == @node(at.node).size - 1 { @report_highest(at.node) }
+  if at.slot == @node(at.node).entries.size - 1 { @report_highest(at.node) }
   at
 }
 
 // Adds an item to a node that has room for it.
 fn Tree.put(edit self, at: Cursor, key: u64, item: Id) {
-  @node(at.node).insert(at.slot, key, item)
+  @node(at.node).entries.insert(at.slot, key, item)
   if not @node(at.node).is_leaf { @node(item).parent = at.node }
 }
 
@@ -174,16 +137,16 @@ fn Tree.split(edit self, left: Id) -> Id {
   if next is some(id) { @node(id).previous = right }
 
   @share(left, right, width / 2)
-  slot = @node(parent).slot_of(left)
-  @node(parent).keys[slot] = @node(left).highest()
-  _ = @insert_item(Cursor { node: parent, slot: slot + 1 }, @node(right).highest(), right)
+  slot = @node(parent).entries.slot_of(left)
+  @node(parent).entries.set_key(slot, @node(left).entries.highest())
+  _ = @insert_item(Cursor { node: parent, slot: slot + 1 }, @node(right).entries.highest(), right)
   right
 }
 
 fn Tree.add_root(edit self) -> Id {
   child = @root
   @root = @nodes.add(Node { is_leaf: false })
-  @put(Cursor { node: @root, slot: 0 }, @node(child).highest(), child)
+  @put(Cursor { node: @root, slot: 0 }, @node(child).entries.highest(), child)
   @height += 1
   @root
 }
@@ -191,16 +154,16 @@ fn Tree.add_root(edit self) -> Id {
 // Removes a region, and returns the position of the one after it.
 pub fn Tree.remove(edit self, at: Cursor) -> Cursor {
   leaf = @node(at.node)
-  stays_in_place = leaf.size > min_size or leaf.parent is none
-  (key, id) = (leaf.keys[at.slot], leaf.items[at.slot])
+  stays_in_place = leaf.entries.size > min_size or leaf.parent is none
+  (key, id) = (leaf.entries.keys[at.slot], leaf.entries.items[at.slot])
   @regions.release(id)
   @remove_item(at)
   if stays_in_place { @settled(at) } else { @seek(key) }
 }
 
 fn Tree.remove_item(edit self, at: Cursor) {
-  _ = @node(at.node).remove(at.slot)
-  size = @node(at.node).size
+  @node(at.node).entries.remove(at.slot)
+  size = @node(at.node).entries.size
   if size > 0 and at.slot == size { @report_highest(at.node) }
 
   if @node(at.node).parent is some(parent) {
@@ -213,12 +176,12 @@ fn Tree.remove_item(edit self, at: Cursor) {
 
 // Merges a node that's too small with a sibling, or evens them out if they'd fill a node.
 fn Tree.refill(edit self, small: Id, parent: Id) {
-  slot = max(@node(parent).slot_of(small) - 1, 0)
-  (left, right) = (@node(parent).items[slot], @node(parent).items[slot + 1])
-  total = @node(left).size + @node(right).size
+  slot = max(@node(parent).entries.slot_of(small) - 1, 0)
+  (left, right) = (@node(parent).entries.items[slot], @node(parent).entries.items[slot + 1])
+  total = @node(left).entries.size + @node(right).entries.size
   merges = total < width
   @share(left, right, if merges { total } else { total / 2 })
-  @node(parent).keys[slot] = @node(left).highest()
+  @node(parent).entries.set_key(slot, @node(left).entries.highest())
   if not merges { return }
 
   next = @node(right).next
@@ -231,33 +194,34 @@ fn Tree.refill(edit self, small: Id, parent: Id) {
 // Replaces the root by its only child.
 fn Tree.remove_root(edit self) {
   @nodes.release(@root)
-  @root = @node(@root).items[0]
+  @root = @node(@root).entries.items[0]
   @node(@root).parent = none
   @height -= 1
 }
 
 // Moves items between two neighbors until the left one has `left_size`.
 fn Tree.share(edit self, left: Id, right: Id, left_size: Int) {
-  for slot in reverse left_size..Int(@node(left).size) {
-    (key, item) = @node(left).remove(slot)
-    @put(Cursor { node: right, slot: 0 }, key, item)
-  }
-
-  for slot in Int(@node(left).size)..left_size {
-    (key, item) = @node(right).remove(0)
-    @put(Cursor { node: left, slot }, key, item)
+  receiver = if left_size > @node(left).entries.size { left } else { right }
+  @nodes.items.edit_two(
+    left,
+    right,
+    (a, b) => entries.share(edit a.entries, edit b.entries, left_size),
+  )
+  if @node(receiver).is_leaf { return }
+  for slot in 0..Int(@node(receiver).entries.size) {
+    @node(@node(receiver).entries.items[slot]).parent = receiver
   }
 }
 
 // Passes a node's highest key up to each ancestor that records it.
 fn Tree.report_highest(edit self, changed: Id) {
-  key = @node(changed).highest()
+  key = @node(changed).entries.highest()
   var child = changed
   while @node(child).parent is some(id) {
     edit parent = @node(id)
-    slot = parent.slot_of(child)
-    parent.keys[slot] = key
-    if slot < parent.size - 1 { return }
+    slot = parent.entries.slot_of(child)
+    parent.entries.set_key(slot, key)
+    if slot < parent.entries.size - 1 { return }
     child = id
   }
 

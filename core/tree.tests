@@ -1,5 +1,5 @@
 import random
-import ./regions { Permissions }
+import ./regions { Permissions, last_address }
 
 // Region n has ten addresses to itself, of which it uses the first `size`.
 fn numbered(n: Int, size: Int = 5) -> Region {
@@ -21,14 +21,15 @@ fn Tree.expect_holds(self, regions: [Region]) {
     for i, id in level {
       node = @node(id)
       expect node.is_leaf == (depth == @height)
-      expect node.size >= if depth > 0 { width / 4 } else if node.is_leaf { 0 } else { 2 }
+      expect node.entries.size >= if depth > 0 { width / 4 } else if node.is_leaf { 0 } else { 2 }
       expect node.previous == level.get(i - 1) and node.next == level.get(i + 1)
-      expect node.keys[node.size..].all(key => key == last_address)
-      for slot, item in node.items[..node.size] {
+      expect node.entries.keys[node.entries.size..].all(key => key == last_address)
+      for slot, item in node.entries.items[..node.entries.size] {
         if node.is_leaf {
-          expect node.keys[slot] == @regions.items[item].last
+          expect node.entries.keys[slot] == @regions.items[item].last
         } else {
-          expect node.keys[slot] == @node(item).highest() and @node(item).parent == id
+          expect node.entries.keys[slot] == @node(item).entries.highest()
+            and @node(item).parent == id
         }
 
         below.push(item)

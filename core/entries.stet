@@ -1,0 +1,245 @@
+// What one node of the tree holds: up to 16 items, in the order of their keys.
+
+import ./arena { Id }
+import ./regions { last_address }
+
+// Entries.slot_for is written for this width.
+pub const width = 16
+
+// Unused keys are last_address, so that a search needn't read the size.
+pub type Entries {
+  pub readonly keys: [u64; width] = [last_address; width],
+  pub readonly items: [Id; width] = [0; width],
+  pub readonly size: u8 = 0,
+}
+  claim @size <= width and is_in_order(@keys, @size)
+
+spec fn is_in_order(keys: [u64; width], size: Int) -> Bool {
+  opaque
+  every j in 0..width {
+    if j < size {
+      every i in 0..j { keys[i] < keys[j] }
+    } else {
+      keys[j] == last_address
+    }
+  }
+}
+
+// The tree's proofs see a node as a set of these pairs, and don't follow them from slot to slot.
+pub spec fn Entries.has(self, key: u64, item: Id) -> Bool {
+  opaque
+
+  claim if result { @size > 0 and @lowest() <= key <= @highest() }
+
+  any slot in 0..Int(@size) { @keys[slot] == key and @items[slot] == item }
+}
+
+pub spec fn Entries.lowest(self) -> u64 { @keys[0] }
+
+pub fn Entries.highest(self) -> u64 {
+  if @size == 0 { 0 } else { @keys[@size - 1] }
+}
+
+pub fn Entries.new() -> Entries {
+  claim result.size == 0
+
+  Entries {}
+}
+
+// Whether just the keys before this slot are below `key`.
+pub spec fn Entries.divides_at(self, slot: Int, key: Int) -> Bool {
+  0 <= slot <= @size
+    and (slot == 0 or @keys[slot - 1] < key)
+    and (slot == @size or key <= @keys[slot])
+}
+
+// The first slot whose key is at least `key`, given that there is one. It picks one of four groups
+// and then one of four slots, without a branch, since a fault's address is hard to predict.
+pub inline fn Entries.slot_for(self, key: u64) -> Int {
+  claim 0 <= result < width
+  claim if @size == 0 or key <= @highest() { @divides_at(result, key) }
+
+  group = 4 * (Int(@keys[3] < key) + Int(@keys[7] < key) + Int(@keys[11] < key))
+  group + Int(@keys[group] < key) + Int(@keys[group + 1] < key) + Int(@keys[group + 2] < key)
+}
+
+pub fn Entries.slot_of(self, item: Id) -> Int {
+  proved require any key: u64 { @has(key, item) }
+
+  claim 0 <= result < @size and @items[result] == item and @has(@keys[result], item)
+
+  @items[..@size].find(item) else never
+}
+
+pub fn Entries.set_key(edit self, slot: Int, key: u64) {
+  proved require 0 <= slot < @size
+  proved require slot == 0 or @keys[slot - 1] < key
+  proved require slot == @size - 1 or key < @keys[slot + 1]
+
+  claim @size == old @size and @items == old @items
+  claim every i in 0..width {
+    @keys[i] == if i == slot { key } else { (old @keys)[i] }
+  }
+
+  claim every k: u64 {
+    every id: Id {
+      @has(k, id)
+        == ((k == key and id == @items[slot]) or ((old self).has(k, id) and k != (old @keys)[slot]))
+    }
+  }
+
+  @keys[slot] = key
+}
+
+pub fn Entries.insert(edit self, slot: Int, key: u64, item: Id) {
+  proved require @size < width and @divides_at(slot, key) and @divides_at(slot, key + 1)
+
+  claim @size == old @size + 1 and @keys[slot] == key and @items[slot] == item
+  claim @lowest() == min((old self).lowest(), key) and @highest() == max((old self).highest(), key)
+  claim every k: u64 {
+    every id: Id {
+      @has(k, id) == ((old self).has(k, id) or (k == key and id == item))
+    }
+  }
+
+  spec was = self
+  for i in reverse slot..Int(@size) {
+    invariant @size == was.size
+    invariant every j in 0..width {
+      from = if i < j <= @size { j - 1 } else { j }
+      @keys[j] == was.keys[from] and @items[j] == was.items[from]
+    }
+
+    @keys[i + 1] = @keys[i]
+    @items[i + 1] = @items[i]
+  }
+
+  @keys[slot] = key
+  @items[slot] = item
+  @size += 1
+  prove every j in slot..Int(was.size) {
+    @keys[j + 1] == was.keys[j] and @items[j + 1] == was.items[j]
+  }
+}
+
+pub fn Entries.remove(edit self, slot: Int) {
+  proved require 0 <= slot < @size
+
+  claim @size == old @size - 1
+  claim every i in 0..Int(@size) {
+    from = if i < slot { i } else { i + 1 }
+    @keys[i] == (old @keys)[from] and @items[i] == (old @items)[from]
+  }
+
+  claim every k: u64 {
+    every id: Id {
+      @has(k, id) == ((old self).has(k, id) and k != (old @keys)[slot])
+    }
+  }
+
+  spec was = self
+  @size -= 1
+  for i in slot..Int(@size) {
+    invariant @size == was.size - 1
+    invariant every j in 0..width {
+      from = if slot <= j < i { j + 1 } else { j }
+      @keys[j] == was.keys[from] and @items[j] == was.items[from]
+    }
+
+    @keys[i] = @keys[i + 1]
+    @items[i] = @items[i + 1]
+  }
+
+  @keys[@size] = last_address
+  prove every j in slot + 1..Int(was.size) {
+    @keys[j - 1] == was.keys[j] and @items[j - 1] == was.items[j]
+  }
+}
+
+pub spec fn Entries.is_before(self, other: Entries) -> Bool {
+  @size == 0 or other.size == 0 or @highest() < other.lowest()
+}
+
+// Moves items between two neighbors until the left one has `left_size`.
+pub fn share(edit left: Entries, edit right: Entries, left_size: Int) {
+  spec total = old left.size + old right.size
+
+  proved require left.is_before(right)
+  proved require 0 <= left_size <= width and 0 <= total - left_size <= width
+
+  claim left.is_before(right) and left.size == left_size and right.size == total - left_size
+  claim have_the_same(left, right, old left, old right)
+
+  while left.size != left_size {
+    invariant left.is_before(right) and left.size + right.size == total
+    invariant have_the_same(left, right, old left, old right)
+    decreases (Int(left.size) - left_size).abs()
+
+    if left.size > left_size {
+      pass_right(edit left, edit right)
+    } else {
+      pass_left(edit left, edit right)
+    }
+  }
+}
+
+fn pass_right(edit left: Entries, edit right: Entries) {
+  proved require left.is_before(right) and left.size > 0 and right.size < width
+
+  claim left.is_before(right) and have_the_same(left, right, old left, old right)
+  claim left.size == old left.size - 1 and right.size == old right.size + 1
+
+  slot = left.size - 1
+  right.insert(0, left.keys[slot], left.items[slot])
+  left.remove(slot)
+}
+
+fn pass_left(edit left: Entries, edit right: Entries) {
+  proved require left.is_before(right) and right.size > 0 and left.size < width
+
+  claim left.is_before(right) and have_the_same(left, right, old left, old right)
+  claim left.size == old left.size + 1 and right.size == old right.size - 1
+
+  left.insert(left.size, right.keys[0], right.items[0])
+  right.remove(0)
+}
+
+// Whether a and b have the same entries between them as c and d.
+pub spec fn have_the_same(a: Entries, b: Entries, c: Entries, d: Entries) -> Bool {
+  every key: u64 {
+    every id: Id {
+      (a.has(key, id) or b.has(key, id)) == (c.has(key, id) or d.has(key, id))
+    }
+  }
+}
+
+// A slot's entry is the only one with its key, and there are none between it and the next slots'.
+pub proof fn read_slot(entries: Entries, slot: Int) {
+  require 0 <= slot < entries.size
+
+  spec key = entries.keys[slot]
+
+  claim entries.has(key, entries.items[slot])
+  claim slot == 0 or entries.keys[slot - 1] < key
+  claim slot == entries.size - 1 or key < entries.keys[slot + 1]
+  claim every k: u64 {
+    every id: Id {
+      if entries.has(k, id) {
+        if k < key {
+          slot > 0 and k <= entries.keys[slot - 1]
+        } else if k > key {
+          slot < entries.size - 1 and k >= entries.keys[slot + 1]
+        } else {
+          id == entries.items[slot]
+        }
+      }
+    }
+  }
+}
+
+pub proof fn read_ends(entries: Entries) {
+  claim if entries.size > 0 {
+    entries.has(entries.lowest(), entries.items[0])
+      and entries.has(entries.highest(), entries.items[entries.size - 1])
+  }
+}
