@@ -14,13 +14,13 @@ fn Tree.add(edit self, region: Region) {
 
 // Checks the tree's shape, that it has just these regions, and that each way of finding them works.
 fn Tree.expect_holds(self, regions: [Region]) {
-  var level: List<Id> = [@root], node_count = 0
-  expect @node(@root).parent is none
-  for depth in 0..=@height {
+  var level: List<Id> = [@index.root], node_count = 0
+  expect @index.node(@index.root).parent is none
+  for depth in 0..=@index.height {
     var below = List<Id>()
     for i, id in level {
-      node = @node(id)
-      expect node.is_leaf == (depth == @height)
+      node = @index.node(id)
+      expect node.is_leaf == (depth == @index.height)
       expect node.entries.size >= if depth > 0 { width / 4 } else if node.is_leaf { 0 } else { 2 }
       expect node.previous == level.get(i - 1) and node.next == level.get(i + 1)
       expect node.entries.keys[node.entries.size..].all(key => key == last_address)
@@ -28,8 +28,8 @@ fn Tree.expect_holds(self, regions: [Region]) {
         if node.is_leaf {
           expect node.entries.keys[slot] == @regions.items[item].last
         } else {
-          expect node.entries.keys[slot] == @node(item).entries.highest()
-            and @node(item).parent == id
+          expect node.entries.keys[slot] == @index.node(item).entries.highest()
+            and @index.node(item).parent == id
         }
 
         below.push(item)
@@ -41,8 +41,8 @@ fn Tree.expect_holds(self, regions: [Region]) {
   }
 
   expect level.map(id => @regions.items[id]) == regions
-  expect @size() == regions.size and @nodes.in_use() == node_count
-  if regions.last() is some(top) { expect @highest == top.last }
+  expect @size() == regions.size and @index.nodes.in_use() == node_count
+  if regions.last() is some(top) { expect @index.highest == top.last }
 
   var at = @seek(0)
   expect @before(at) is none
@@ -79,7 +79,7 @@ test "the tree is balanced and in order, whatever order the regions came in" {
   count = each(0, 1, 16, 17, 300, 5000)
   tree = tree_of(count, each(Order.all))
   tree.expect_holds(List.filled_by(count, n => numbered(n)))
-  expect tree.height <= 3
+  expect tree.index.height <= 3
 }
 
 test "a region is found by its new bounds once it has been replaced" {
@@ -99,7 +99,7 @@ test "the tree stays balanced as it's emptied in any order" {
     if left.size % 100 == 0 or left.size < 20 { tree.expect_holds(left) }
   }
 
-  expect tree.height == 0
+  expect tree.index.height == 0
 }
 
 // Runs of neighbors fill some nodes while they drain others, which is what makes siblings share.
@@ -125,5 +125,5 @@ test "a steady turnover of regions needs no more memory" {
     tree.add(numbered(n))
   }
 
-  expect tree.regions.items.size == 100 and tree.nodes.items.size < 20
+  expect tree.regions.items.size == 100 and tree.index.nodes.items.size < 20
 }

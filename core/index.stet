@@ -1,0 +1,146 @@
+// The tree's nodes, which lead from a key to the id of a region.
+
+part of tree
+
+// The fewest items in a node other than the root. It's well under half, so that adding and removing
+// one region over and over doesn't split and merge a node each time.
+const min_size = width / 4
+
+// In a leaf, an item is the id of a region and its key is that region's last address. In a branch,
+// an item is the id of a node and its key is the highest key in that node.
+type Node {
+  entries: Entries = Entries.new(),
+  is_leaf: Bool,
+  parent: Id? = none,
+  // The neighbors at the same depth, whatever their parents are.
+  previous: Id? = none,
+  next: Id? = none,
+}
+
+// A taller tree would need more keys than there are addresses.
+type Height = Int where 0 <= it <= 32
+
+type Index {
+  nodes: Arena<Node>,
+  root: Id,
+  // How many levels of branches there are above the leaves.
+  height: Height = 0,
+  // No key is above this, and unless the tree is empty, it's the highest key.
+  highest: u64 = 0,
+}
+
+fn Index.new() -> Index {
+  var nodes = Arena<Node>.new()
+  root = nodes.add(Node { is_leaf: true })
+  Index { nodes, root }
+}
+
+fn Index.node(self, id: Id) -> edit Node { @nodes.items[id] }
+
+fn Index.entries(self, id: Id) -> edit Entries { @nodes.items[id].entries }
+
+// Finds the first key that's at least `key`.
+fn Index.seek(self, key: u64) -> Cursor {
+  if key > @highest { return @end() }
+  var id = @root
+  for _ in 0..@height {
+    branch = @entries(id)
+    id = branch.items[branch.slot_for(key)]
+  }
+
+  Cursor { node: id, slot: @entries(id).slot_for(key) }
+}
+
+fn Index.end(self) -> Cursor {
+  var id = @root
+  for _ in 0..@height {
+    branch = @entries(id)
+    id = branch.items[branch.size - 1]
+  }
+
+  Cursor { node: id, slot: @entries(id).size }
+}
+
+fn Index.get(self, at: Cursor) -> Id? {
+  if at.slot < @entries(at.node).size { @item_at(at) } else { none }
+}
+
+fn Index.item_at(self, at: Cursor) -> Id { @entries(at.node).items[at.slot] }
+
+fn Index.after(self, at: Cursor) -> Cursor { @settled(Cursor { ..at, slot: at.slot + 1 }) }
+
+fn Index.before(self, at: Cursor) -> Cursor? {
+  if at.slot > 0 { return Cursor { ..at, slot: at.slot - 1 } }
+  previous = try @node(at.node).previous
+  Cursor { node: previous, slot: @entries(previous).size - 1 }
+}
+
+// Takes a cursor that has run off its leaf to the start of the next one.
+fn Index.settled(self, at: Cursor) -> Cursor {
+  if at.slot < @entries(at.node).size { return at }
+  Cursor { node: @node(at.node).next else return at, slot: 0 }
+}
+
+fn Index.set_key(edit self, at: Cursor, key: u64) {
+  @entries(at.node).set_key(at.slot, key)
+  if at.slot == @entries(at.node).size - 1 { @report_highest(at.node) }
+}
+
+fn Index.insert(edit self, wanted: Cursor, key: u64, item: Id) -> Cursor {
+  var at = wanted
+  if @entries(at.node).size == width {
+    @make_room_above(at.node, @height)
+    @split(at.node)
+    at = @seek(key)
+  }
+
+  @put(at, key, item)
+  at
+}
+
+// Adds an item to a leaf that has room for it.
+fn Index.put(edit self, at: Cursor, key: u64, item: Id) {
+  @entries(at.node).insert(at.slot, key, item)
+  if at.slot == @entries(at.node).size - 1 { @report_highest(at.node) }
+}
+
+fn Index.remove(edit self, at: Cursor) -> Cursor {
+  key = @entries(at.node).keys[at.slot]
+  @take_out(at)
+  if @entries(at.node).size >= min_size or @height == 0 { return @settled(at) }
+  @rebalance(at.node)
+  @seek(key)
+}
+
+// Removes an item from its leaf, which may leave that too small.
+fn Index.take_out(edit self, at: Cursor) {
+  @entries(at.node).remove(at.slot)
+  if at.slot > 0 and at.slot == @entries(at.node).size { @report_highest(at.node) }
+}
+
+// Passes a leaf's highest key up to each ancestor that records it.
+fn Index.report_highest(edit self, leaf: Id) {
+  key = @entries(leaf).highest()
+  var child = leaf
+  while @node(child).parent is some(parent) {
+    slot = @entries(parent).slot_of(child)
+    @entries(parent).set_key(slot, key)
+    if slot < @entries(parent).size - 1 { return }
+    child = parent
+  }
+
+  @highest = key
+}
+
+// Moves items between two neighbors until the left one has `left_size`.
+fn Index.share(edit self, left: Id, right: Id, left_size: Int) {
+  receiver = if left_size > @entries(left).size { left } else { right }
+  @nodes.items.edit_two(left, right, (a, b) => {
+    entries.share(edit a.entries, edit b.entries, left_size)
+  })
+
+  if @node(receiver).is_leaf { return }
+  for slot in 0..Int(@entries(receiver).size) {
+    @node(@entries(receiver).items[slot]).parent = receiver
+  }
+}
