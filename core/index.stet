@@ -15,6 +15,10 @@ type Node {
   // The neighbors at the same depth, whatever their parents are.
   previous: Id? = none,
   next: Id? = none,
+  // How far it is above the leaves.
+  level: ProofOnly<Size>,
+  // The key that its parent has for it.
+  key: ProofOnly<u64>,
 }
 
 // A taller tree would need more keys than there are addresses.
@@ -30,8 +34,10 @@ type Index {
 }
 
 fn Index.new() -> Index {
+  claim result.is_valid() and result.has_none_in(0, 1 << 64)
+
   var nodes = Arena<Node>.new()
-  root = nodes.add(Node { is_leaf: true })
+  root = nodes.add(Node { is_leaf: true, level: proof_only(0), key: proof_only(0) })
   Index { nodes, root }
 }
 
@@ -41,20 +47,43 @@ fn Index.entries(self, id: Id) -> edit Entries { @nodes.items[id].entries }
 
 // Finds the first key that's at least `key`.
 fn Index.seek(self, key: u64) -> Cursor {
+  proved require @is_searchable()
+
+  claim @is_first_from(result, key)
+
   if key > @highest { return @end() }
   var id = @root
-  for _ in 0..@height {
+  for depth in 0..@height {
+    invariant @is_node(id) and @node(id).level == @height - depth and key <= @node(id).key
+    invariant every peer: Id {
+      if @are_peers(peer, id) and @node(peer).key < @node(id).key { @node(peer).key < key }
+    }
+
     branch = @entries(id)
-    id = branch.items[branch.slot_for(key)]
+    slot = branch.slot_for(key)
+    proof read_slot(branch, slot)
+    id = branch.items[slot]
   }
 
-  Cursor { node: id, slot: @entries(id).slot_for(key) }
+  slot = @entries(id).slot_for(key)
+  proof if @entries(id).size > 0 { read_slot(@entries(id), slot) }
+  Cursor { node: id, slot }
 }
 
 fn Index.end(self) -> Cursor {
+  proved require @is_searchable()
+
+  claim @is_first_from(result, @highest + 1) and @key_at(result) == 1 << 64
+
   var id = @root
-  for _ in 0..@height {
+  for depth in 0..@height {
+    invariant @is_node(id) and @node(id).level == @height - depth and @node(id).key == @highest
+    invariant every peer: Id {
+      if @are_peers(peer, id) { @node(peer).key <= @highest }
+    }
+
     branch = @entries(id)
+    proof read_ends(branch)
     id = branch.items[branch.size - 1]
   }
 
@@ -62,14 +91,54 @@ fn Index.end(self) -> Cursor {
 }
 
 fn Index.get(self, at: Cursor) -> Id? {
+  proved require @is_searchable() and @owns(at)
+
+  claim (result is none) == (@key_at(at) == 1 << 64)
+  claim if result is some(item) { @has(u64(@key_at(at)), item) }
+
   if at.slot < @entries(at.node).size { @item_at(at) } else { none }
 }
 
-fn Index.item_at(self, at: Cursor) -> Id { @entries(at.node).items[at.slot] }
+fn Index.item_at(self, at: Cursor) -> Id {
+  proved require @is_searchable() and @owns(at) and @key_at(at) < 1 << 64
 
-fn Index.after(self, at: Cursor) -> Cursor { @settled(Cursor { ..at, slot: at.slot + 1 }) }
+  claim @has(u64(@key_at(at)), result)
+  claim every item: Id {
+    if @has(u64(@key_at(at)), item) { item == result }
+  }
+
+  proof {
+    read_slot(@entries(at.node), at.slot)
+    read_leaf(self, at.node)
+  }
+
+  @entries(at.node).items[at.slot]
+}
+
+fn Index.after(self, at: Cursor) -> Cursor {
+  proved require @is_searchable() and @owns(at) and @key_at(at) < 1 << 64
+
+  claim @is_first_from(result, @key_at(at) + 1)
+
+  proof {
+    read_slot(@entries(at.node), at.slot)
+    read_leaf(self, at.node)
+  }
+
+  @settled(Cursor { ..at, slot: at.slot + 1 })
+}
 
 fn Index.before(self, at: Cursor) -> Cursor? {
+  proved require @is_searchable() and @owns(at)
+
+  claim if result is some(below) {
+    @owns(below) and @key_at(below) < @key_at(at) and @has_none_in(@key_at(below) + 1, @key_at(at))
+  } else {
+    @has_none_in(0, @key_at(at))
+  }
+
+  proof read_leaf(self, at.node)
+  proof if at.slot > 0 { read_slot(@entries(at.node), at.slot - 1) }
   if at.slot > 0 { return Cursor { ..at, slot: at.slot - 1 } }
   previous = try @node(at.node).previous
   Cursor { node: previous, slot: @entries(previous).size - 1 }

@@ -18,7 +18,15 @@ fn Index.split(edit self, left: Id) {
   parent = @node(left).parent else never
   slot = @entries(parent).slot_of(left)
   next = @node(left).next
-  right = @nodes.add(Node { is_leaf: @node(left).is_leaf, parent, previous: left, next })
+  right = @nodes.add(Node {
+    is_leaf: @node(left).is_leaf,
+    parent,
+    previous: left,
+    next,
+    level: @node(left).level,
+    key: @node(left).key,
+  })
+
   @node(left).next = right
   if next is some(id) { @node(id).previous = right }
 
@@ -29,7 +37,8 @@ fn Index.split(edit self, left: Id) {
 
 fn Index.add_root(edit self) {
   child = @root
-  @root = @nodes.add(Node { is_leaf: false })
+  @root =
+    @nodes.add(Node { is_leaf: false, level: proof_only(@height + 1), key: proof_only(@highest) })
   @entries(@root).insert(0, @highest, child)
   @node(child).parent = @root
   @height += 1

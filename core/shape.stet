@@ -1,0 +1,179 @@
+// What is true of the tree's nodes between calls. It's in parts, since a change breaks some of them
+// for a while.
+
+part of tree
+
+spec fn Index.is_valid(self) -> Bool {
+  @is_searchable() and @is_filled_except(@root) and @root_forks()
+}
+
+spec fn Index.is_searchable(self) -> Bool { @is_linked() and @is_up_to_date_except(none) }
+
+spec fn Index.is_linked(self) -> Bool {
+  @nodes.is_sound()
+    and @is_layered()
+    and @parents_have_children()
+    and @children_know_parents()
+    and @levels_are_ordered()
+    and @neighbors_agree()
+    and @neighbors_are_nearest()
+}
+
+spec fn Index.is_node(self, id: Id) -> Bool { @nodes.has(id) }
+
+spec fn Index.is_leaf(self, id: Id) -> Bool { @is_node(id) and @node(id).level == 0 }
+
+// Whether a and b are nodes at the same level.
+spec fn Index.are_peers(self, a: Id, b: Id) -> Bool {
+  @is_node(a) and @is_node(b) and @node(a).level == @node(b).level
+}
+
+// All the leaves are at the bottom level, and the root is alone at the top.
+spec fn Index.is_layered(self) -> Bool {
+  @is_node(@root) and @node(@root).key == @highest and every id: Id {
+    if @is_node(id) {
+      node = @node(id)
+      node.is_leaf == (node.level == 0)
+        and node.level <= @height
+        and (node.level == @height) == (id == @root)
+        and (node.parent is none) == (id == @root)
+        and (node.entries.size > 0 or @height == 0)
+    }
+  }
+}
+
+spec fn Index.parents_have_children(self) -> Bool {
+  every child: Id {
+    if @is_node(child) and @node(child).parent is some(parent) {
+      @is_node(parent)
+        and @node(parent).level == @node(child).level + 1
+        and @entries(parent).has(@node(child).key, child)
+    }
+  }
+}
+
+spec fn Index.children_know_parents(self) -> Bool {
+  every parent: Id {
+    every key: u64 {
+      every child: Id {
+        if @is_node(parent) and @node(parent).level > 0 and @entries(parent).has(key, child) {
+          @is_node(child) and @node(child).parent == parent and @node(child).key == key
+        }
+      }
+    }
+  }
+}
+
+spec fn Index.levels_are_ordered(self) -> Bool {
+  every a: Id {
+    every b: Id {
+      if @are_peers(a, b) and a != b and @node(a).key <= @node(b).key {
+        max(@node(a).key, @entries(a).highest()) < min(@node(b).key, @entries(b).lowest())
+      }
+    }
+  }
+}
+
+spec fn Index.neighbors_agree(self) -> Bool {
+  (every id: Id {
+    if @is_node(id) and @node(id).next is some(next) {
+      @are_peers(id, next) and @node(next).previous == id and @node(id).key < @node(next).key
+    }
+  })
+    and every id: Id {
+      if @is_node(id) and @node(id).previous is some(previous) {
+        @is_node(previous) and @node(previous).next == id
+      }
+    }
+}
+
+// Following the links skips no node.
+spec fn Index.neighbors_are_nearest(self) -> Bool {
+  every a: Id {
+    every b: Id {
+      if @are_peers(a, b) and @node(a).key < @node(b).key {
+        @node(b).previous is not none
+          and @node(a).next is some(next)
+          and @is_node(next)
+          and @node(next).key <= @node(b).key
+      }
+    }
+  }
+}
+
+// Each node's parent knows its highest key.
+spec fn Index.is_up_to_date_except(self, stale: Id?) -> Bool {
+  every id: Id {
+    if @is_node(id) and stale != id and @entries(id).size > 0 {
+      @node(id).key == @entries(id).highest()
+    }
+  }
+}
+
+spec fn Index.is_filled_except(self, small: Id) -> Bool {
+  every id: Id {
+    if @is_node(id) and id != @root and id != small { @entries(id).size >= min_size }
+  }
+}
+
+spec fn Index.root_forks(self) -> Bool {
+  @height == 0 or (@is_node(@root) and @entries(@root).size >= 2)
+}
+
+// Whether some leaf has this entry.
+spec fn Index.has(self, key: u64, item: Id) -> Bool {
+  opaque
+  any leaf: Id { @is_leaf(leaf) and @entries(leaf).has(key, item) }
+}
+
+spec fn Index.has_the_same_as(self, other: Index) -> Bool {
+  every key: u64 {
+    every item: Id { @has(key, item) == other.has(key, item) }
+  }
+}
+
+// Whether a cursor is at an entry, or at the end.
+spec fn Index.owns(self, at: Cursor) -> Bool {
+  @is_leaf(at.node)
+    and 0 <= at.slot <= @entries(at.node).size
+    and (at.slot < @entries(at.node).size or @node(at.node).next is none)
+}
+
+// The end counts as a key above all the others.
+spec fn Index.key_at(self, at: Cursor) -> Int {
+  if @is_node(at.node) and 0 <= at.slot < @entries(at.node).size {
+    @entries(at.node).keys[at.slot]
+  } else {
+    1 << 64
+  }
+}
+
+spec fn Index.has_none_in(self, start: Int, end: Int) -> Bool {
+  every key: u64 {
+    every item: Id {
+      if @has(key, item) { key < start or key >= end }
+    }
+  }
+}
+
+spec fn Index.is_first_from(self, at: Cursor, key: Int) -> Bool {
+  @owns(at) and key <= @key_at(at) and @has_none_in(key, @key_at(at))
+}
+
+// A leaf's neighbors in the order of keys are the ones that it links to.
+proof fn read_leaf(index: Index, leaf: Id) {
+  require index.is_searchable() and index.is_leaf(leaf)
+
+  spec node = index.node(leaf)
+
+  claim every key: u64 {
+    every item: Id {
+      if index.has(key, item) and not node.entries.has(key, item) {
+        (node.previous is some(previous)
+            and key <= index.entries(previous).highest() < node.entries.lowest())
+          or (node.next is some(next)
+            and key >= index.entries(next).lowest() > node.entries.highest())
+      }
+    }
+  }
+}
