@@ -220,8 +220,14 @@ pub proof fn read_slot(entries: Entries, slot: Int) {
   spec key = entries.keys[slot]
 
   claim entries.has(key, entries.items[slot])
-  claim slot == 0 or entries.keys[slot - 1] < key
-  claim slot == entries.size - 1 or key < entries.keys[slot + 1]
+  claim if slot > 0 {
+    entries.keys[slot - 1] < key and entries.has(entries.keys[slot - 1], entries.items[slot - 1])
+  }
+
+  claim if slot < entries.size - 1 {
+    key < entries.keys[slot + 1] and entries.has(entries.keys[slot + 1], entries.items[slot + 1])
+  }
+
   claim every k: u64 {
     every id: Id {
       if entries.has(k, id) {

@@ -151,7 +151,24 @@ fn Index.settled(self, at: Cursor) -> Cursor {
 }
 
 fn Index.set_key(edit self, at: Cursor, key: u64) {
+  spec was = old self
+  spec old_key = was.key_at(at)
+
+  proved require @is_valid() and @owns(at) and old_key < 1 << 64
+  proved require @has_none_in(key, old_key) and @has_none_in(old_key + 1, key + 1)
+
+  claim @is_valid() and @owns(at) and @key_at(at) == key
+  claim @is_edit_of(was, added: (key, was.entries(at.node).items[at.slot]), removed: old_key)
+
+  proof {
+    read_slot(@entries(at.node), at.slot)
+    read_leaf(self, at.node)
+    read_leaves(self)
+  }
+
   @entries(at.node).set_key(at.slot, key)
+  prove @is_linked()
+  prove @is_edit_of(was, added: (key, was.entries(at.node).items[at.slot]), removed: old_key)
   if at.slot == @entries(at.node).size - 1 { @report_highest(at.node) }
 }
 
@@ -169,7 +186,16 @@ fn Index.insert(edit self, wanted: Cursor, key: u64, item: Id) -> Cursor {
 
 // Adds an item to a leaf that has room for it.
 fn Index.put(edit self, at: Cursor, key: u64, item: Id) {
+  proved require @is_valid() and @is_first_from(at, key) and key < @key_at(at)
+  proved require @entries(at.node).size < width
+
+  claim @is_valid() and @owns(at) and @key_at(at) == key
+  claim @is_edit_of(old self, added: (key, item), removed: none)
+
+  proof read_leaves(self)
   @entries(at.node).insert(at.slot, key, item)
+  prove @is_linked()
+  prove @is_edit_of(old self, added: (key, item), removed: none)
   if at.slot == @entries(at.node).size - 1 { @report_highest(at.node) }
 }
 
@@ -183,22 +209,71 @@ fn Index.remove(edit self, at: Cursor) -> Cursor {
 
 // Removes an item from its leaf, which may leave that too small.
 fn Index.take_out(edit self, at: Cursor) {
+  spec key = (old self).key_at(at)
+
+  proved require @is_valid() and @owns(at) and key < 1 << 64
+
+  claim @is_searchable() and @is_filled_except(at.node) and @root_forks()
+  claim @would_go_in(at.node, key) and @entries(at.node).divides_at(at.slot, key)
+  claim @is_edit_of(old self, added: none, removed: key)
+
+  proof {
+    read_slot(@entries(at.node), at.slot)
+    read_leaf(self, at.node)
+  }
+
   @entries(at.node).remove(at.slot)
+  proof read_ends(@entries(at.node))
+  prove @is_linked()
+  prove @is_edit_of(old self, added: none, removed: key)
   if at.slot > 0 and at.slot == @entries(at.node).size { @report_highest(at.node) }
 }
 
 // Passes a leaf's highest key up to each ancestor that records it.
 fn Index.report_highest(edit self, leaf: Id) {
-  key = @entries(leaf).highest()
+  proved require @is_linked() and @is_up_to_date_except(leaf)
+  proved require @is_leaf(leaf) and @entries(leaf).size > 0
+
+  claim @is_searchable() and @has_the_nodes_of(old self) and @has_the_same_as(old self)
+
   var child = leaf
-  while @node(child).parent is some(parent) {
-    slot = @entries(parent).slot_of(child)
-    @entries(parent).set_key(slot, key)
-    if slot < @entries(parent).size - 1 { return }
-    child = parent
+  for level in 0..@height {
+    invariant @is_linked() and @is_up_to_date_except(child) and @has_the_nodes_of(old self)
+    invariant @is_node(child) and @node(child).level == level and @entries(child).size > 0
+
+    child = @report_to_parent(child) else return
   }
 
-  @highest = key
+  @highest = @entries(child).highest()
+  @node(child).key = proof_only(@highest)
+}
+
+// Returns the parent if that changes its own highest key.
+fn Index.report_to_parent(edit self, child: Id) -> Id? {
+  spec was = old self
+
+  proved require @is_linked() and @is_up_to_date_except(child)
+  proved require @is_node(child) and child != @root
+
+  claim @is_linked() and @is_up_to_date_except(result) and @has_the_nodes_of(was)
+  claim result is none or result == was.node(child).parent
+
+  parent = @node(child).parent else never
+  slot = @entries(parent).slot_of(child)
+  key = @entries(child).highest()
+  proof {
+    read_slot(@entries(parent), slot)
+    stays_in_parent(self, child, parent)
+  }
+
+  @entries(parent).set_key(slot, key)
+  @node(child).key = proof_only(key)
+
+  prove @entries(parent).lowest() >= min(was.entries(parent).lowest(), key)
+  prove @entries(parent).highest() <= max(was.entries(parent).highest(), key)
+  prove @levels_are_ordered()
+  proof keeps_neighbors(was, self)
+  if slot == @entries(parent).size - 1 { parent } else { none }
 }
 
 // Moves items between two neighbors until the left one has `left_size`.

@@ -132,6 +132,29 @@ spec fn Index.has_the_same_as(self, other: Index) -> Bool {
   }
 }
 
+// Whether this has the entries of `other`, but with a new one and without the one for `removed`.
+spec fn Index.is_edit_of(self, other: Index, added: (u64, Id)?, removed: Int?) -> Bool {
+  every key: u64 {
+    every item: Id {
+      @has(key, item) == (added == (key, item) or (other.has(key, item) and removed != key))
+    }
+  }
+}
+
+// Whether the two differ in nothing that matters but the keys in their branches.
+spec fn Index.has_the_nodes_of(self, other: Index) -> Bool {
+  @root == other.root and @height == other.height and every id: Id {
+    @is_node(id) == other.is_node(id)
+      and if @is_node(id) {
+        @node(id).level == other.node(id).level
+          and @node(id).previous == other.node(id).previous
+          and @node(id).next == other.node(id).next
+          and @entries(id).size == other.entries(id).size
+          and (@node(id).level > 0 or identical(@entries(id), other.entries(id)))
+      }
+  }
+}
+
 // Whether a cursor is at an entry, or at the end.
 spec fn Index.owns(self, at: Cursor) -> Bool {
   @is_leaf(at.node)
@@ -156,6 +179,13 @@ spec fn Index.has_none_in(self, start: Int, end: Int) -> Bool {
   }
 }
 
+// Whether a key lies between a leaf's neighbors.
+spec fn Index.would_go_in(self, leaf: Id, key: Int) -> Bool {
+  @is_leaf(leaf)
+    and (if @node(leaf).previous is some(id) { @is_leaf(id) and @entries(id).highest() < key })
+    and (if @node(leaf).next is some(id) { @is_leaf(id) and key < @entries(id).lowest() })
+}
+
 spec fn Index.is_first_from(self, at: Cursor, key: Int) -> Bool {
   @owns(at) and key <= @key_at(at) and @has_none_in(key, @key_at(at))
 }
@@ -176,4 +206,64 @@ proof fn read_leaf(index: Index, leaf: Id) {
       }
     }
   }
+}
+
+proof fn read_slots(index: Index) {
+  claim every id: Id {
+    if index.is_node(id) {
+      entries = index.entries(id)
+      every slot in 0..Int(entries.size) { entries.has(entries.keys[slot], entries.items[slot]) }
+    }
+  }
+}
+
+proof fn read_leaves(index: Index) {
+  claim every id: Id {
+    if index.is_leaf(id) {
+      entries = index.entries(id)
+      every slot in 0..Int(entries.size) { index.has(entries.keys[slot], entries.items[slot]) }
+    }
+  }
+
+  read_slots(index)
+}
+
+// A node's keys lie between those of its parent's neighbors.
+proof fn stays_in_parent(index: Index, child: Id, parent: Id) {
+  require index.is_linked() and index.is_up_to_date_except(child)
+  require index.is_node(child) and index.node(child).parent == parent
+
+  claim every peer: Id {
+    if index.are_peers(peer, parent) and peer != parent {
+      if index.node(peer).key < index.node(parent).key {
+        index.entries(peer).highest() < index.entries(child).lowest()
+      } else {
+        index.entries(peer).lowest() > index.entries(child).highest()
+      }
+    }
+  } by {
+    read_ends(index.entries(peer))
+  }
+}
+
+// Changing keys leaves the links right, unless it puts nodes in another order.
+proof fn keeps_neighbors(was: Index, now: Index) {
+  require was.neighbors_agree() and was.neighbors_are_nearest()
+  require every id: Id {
+    now.is_node(id) == was.is_node(id)
+      and if now.is_node(id) {
+        (a, b) = (was.node(id), now.node(id))
+        a.level == b.level and a.previous == b.previous and a.next == b.next
+      }
+  }
+
+  require every a: Id {
+    every b: Id {
+      if was.are_peers(a, b) {
+        (was.node(a).key < was.node(b).key) == (now.node(a).key < now.node(b).key)
+      }
+    }
+  }
+
+  claim now.neighbors_agree() and now.neighbors_are_nearest()
 }
