@@ -249,3 +249,24 @@ pub proof fn read_ends(entries: Entries) {
       and entries.has(entries.highest(), entries.items[entries.size - 1])
   }
 }
+
+// Sharing leaves the lowest and the highest key of two neighbors as they were.
+pub proof fn keep_their_bounds(
+  left: Entries,
+  right: Entries,
+  old_left: Entries,
+  old_right: Entries,
+) {
+  require have_the_same(left, right, old_left, old_right) and left.size > 0 and old_left.size > 0
+  require left.is_before(right) and old_left.is_before(old_right)
+
+  claim old_left.lowest() == left.lowest() <= left.highest()
+  claim max(left.highest(), right.highest()) == max(old_left.highest(), old_right.highest())
+  claim right.size == 0 or right.lowest() <= right.highest()
+  claim old_right.size == 0 or old_right.lowest() <= old_right.highest()
+
+  read_ends(left)
+  read_ends(right)
+  read_ends(old_left)
+  read_ends(old_right)
+}

@@ -173,11 +173,17 @@ fn Index.set_key(edit self, at: Cursor, key: u64) {
 }
 
 fn Index.insert(edit self, wanted: Cursor, key: u64, item: Id) -> Cursor {
+  proved require @is_valid() and @is_first_from(wanted, key) and key < @key_at(wanted)
+
+  claim @is_valid() and @owns(result) and @key_at(result) == key
+  claim @is_edit_of(old self, added: (key, item), removed: none)
+
   var at = wanted
   if @entries(at.node).size == width {
     @make_room_above(at.node, @height)
     @split(at.node)
     at = @seek(key)
+    proof same_leaf_overlaps(old self, wanted, self, at, key)
   }
 
   @put(at, key, item)
@@ -274,17 +280,4 @@ fn Index.report_to_parent(edit self, child: Id) -> Id? {
   prove @levels_are_ordered()
   proof keeps_neighbors(was, self)
   if slot == @entries(parent).size - 1 { parent } else { none }
-}
-
-// Moves items between two neighbors until the left one has `left_size`.
-fn Index.share(edit self, left: Id, right: Id, left_size: Int) {
-  receiver = if left_size > @entries(left).size { left } else { right }
-  @nodes.items.edit_two(left, right, (a, b) => {
-    entries.share(edit a.entries, edit b.entries, left_size)
-  })
-
-  if @node(receiver).is_leaf { return }
-  for slot in 0..Int(@entries(receiver).size) {
-    @node(@entries(receiver).items[slot]).parent = receiver
-  }
 }

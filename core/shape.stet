@@ -54,14 +54,25 @@ spec fn Index.parents_have_children(self) -> Bool {
 
 spec fn Index.children_know_parents(self) -> Bool {
   every parent: Id {
-    every key: u64 {
-      every child: Id {
-        if @is_node(parent) and @node(parent).level > 0 and @entries(parent).has(key, child) {
-          @is_node(child) and @node(child).parent == parent and @node(child).key == key
-        }
+    if @is_node(parent) { @is_known_to_children(parent) }
+  }
+}
+
+spec fn Index.is_known_to_children(self, parent: Id) -> Bool {
+  every key: u64 {
+    every child: Id {
+      if @is_node(parent) and not @node(parent).is_leaf and @entries(parent).has(key, child) {
+        @is_node(child) and @node(child).parent == parent and @node(child).key == key
       }
     }
   }
+}
+
+spec fn Index.lists(self, parent: Id, child: Id) -> Bool {
+  @is_node(parent)
+    and @is_node(child)
+    and not @node(parent).is_leaf
+    and @entries(parent).has(@node(child).key, child)
 }
 
 spec fn Index.levels_are_ordered(self) -> Bool {
@@ -266,4 +277,40 @@ proof fn keeps_neighbors(was: Index, now: Index) {
   }
 
   claim now.neighbors_agree() and now.neighbors_are_nearest()
+}
+
+// What a branch's slot says about the child in it.
+proof fn read_child(index: Index, parent: Id, slot: Int) {
+  require index.is_searchable() and index.is_node(parent) and not index.node(parent).is_leaf
+  require 0 <= slot < index.entries(parent).size
+
+  spec entries = index.entries(parent)
+  spec child = entries.items[slot]
+
+  claim index.is_node(child) and index.node(child).parent == parent
+  claim index.node(child).level == index.node(parent).level - 1 and index.entries(child).size > 0
+  claim entries.keys[slot] == index.node(child).key == index.entries(child).highest()
+  claim slot == 0 or entries.keys[slot - 1] < index.entries(child).lowest()
+
+  read_slot(entries, slot)
+}
+
+spec fn Index.has_all_of(self, other: Index) -> Bool {
+  every leaf: Id {
+    every key: u64 {
+      every item: Id {
+        if other.is_leaf(leaf) and other.entries(leaf).has(key, item) { @has(key, item) }
+      }
+    }
+  }
+}
+
+proof fn have_each_other(was: Index, now: Index) {
+  require was.has_all_of(now) and now.has_all_of(was)
+
+  claim now.has_the_same_as(was)
+}
+
+proof fn leaf_has(index: Index, leaf: Id, key: u64, item: Id) {
+  claim if index.is_leaf(leaf) and index.entries(leaf).has(key, item) { index.has(key, item) }
 }

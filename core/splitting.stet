@@ -4,7 +4,15 @@ part of tree
 
 // Sees that a full node has a parent with room for one more item.
 fn Index.make_room_above(edit self, child: Id, levels_above: Height) {
+  spec was = old self
+
+  proved require @is_valid() and @is_node(child) and @entries(child).size == width
+  proved require levels_above == @height - @node(child).level
   decreases levels_above
+
+  claim @is_searchable() and @is_filled_except(@root) and @has_the_same_as(was)
+  claim @keeps_levels_below(was.node(child).level + 1, was) and @has_room_above(child)
+  claim @root_forks() or @node(child).parent == @root
 
   if levels_above == 0 { return @add_root() }
   parent = @node(child).parent else never
@@ -15,31 +23,126 @@ fn Index.make_room_above(edit self, child: Id, levels_above: Height) {
 
 // Moves the upper half of a full node to a new one.
 fn Index.split(edit self, left: Id) {
+  spec was = old self
+
+  proved require @is_searchable() and @is_filled_except(@root)
+  proved require @has_room_above(left) and @entries(left).size == width
+  proved require @root_forks() or @node(left).parent == @root
+
+  claim @is_valid() and @has_the_same_as(was) and @keeps_levels_below(was.node(left).level, was)
+  claim every child: Id {
+    if was.lists(left, child) { @has_room_above(child) }
+  }
+
+  claim every id: Id {
+    if @are_peers(id, left) and overlap(@entries(id), was.entries(left)) {
+      @entries(id).size < width
+    }
+  }
+
   parent = @node(left).parent else never
   slot = @entries(parent).slot_of(left)
-  next = @node(left).next
-  right = @nodes.add(Node {
-    is_leaf: @node(left).is_leaf,
-    parent,
-    previous: left,
-    next,
-    level: @node(left).level,
-    key: @node(left).key,
-  })
+  proof {
+    read_slot(@entries(parent), slot)
+    read_child(self, parent, slot)
+  }
 
-  @node(left).next = right
-  if next is some(id) { @node(id).previous = right }
-
+  right = @nodes.add(Node { ..@node(left), entries: Entries.new(), previous: left })
   @share(left, right, width / 2)
+  spec shared = self
+  proof {
+    read_ends(was.entries(left))
+    read_ends(@entries(left))
+    read_ends(@entries(right))
+  }
+
+  prove @entries(left).lowest() == was.entries(left).lowest()
+  prove @entries(right).highest() == was.entries(left).highest()
+  prove identical(@entries(parent), was.entries(parent))
+  prove slot == 0 or @entries(parent).keys[slot - 1] < @entries(left).lowest()
+
   @entries(parent).set_key(slot, @entries(left).highest())
   @entries(parent).insert(slot + 1, @entries(right).highest(), right)
+  @node(left).key = proof_only(@entries(left).highest())
+  if @node(left).next is some(next) { @node(next).previous = right }
+  @node(left).next = right
+
+  spec pair = Pair { left, right, parent }
+  prove identical(@entries(left), shared.entries(left))
+    and identical(@entries(right), shared.entries(right))
+  prove pair.is_in(was) and pair.is_in(self)
+  prove every id: Id { id == right or pair.keeps_node(id, was, self) }
+  proof regrouping_is_safe(pair, was, self)
+  prove every id: Id {
+    if @are_peers(id, left) and id != left and id != right {
+      was.are_peers(id, left) and identical(@entries(id), was.entries(id))
+    }
+  }
+
+  prove every id: Id {
+    if was.are_peers(id, left) and id != left { not overlap(was.entries(id), was.entries(left)) }
+  }
 }
 
 fn Index.add_root(edit self) {
+  proved require @is_valid() and @entries(@root).size == width
+
+  claim @is_searchable() and @is_filled_except(@root) and @has_the_same_as(old self)
+  claim @keeps_levels_below(@height, old self) and @height == old @height + 1
+  claim @has_room_above(old @root) and @node(old @root).parent == @root
+
   child = @root
   @root =
     @nodes.add(Node { is_leaf: false, level: proof_only(@height + 1), key: proof_only(@highest) })
   @entries(@root).insert(0, @highest, child)
   @node(child).parent = @root
   @height += 1
+}
+
+spec fn Index.has_room_above(self, child: Id) -> Bool {
+  @is_node(child)
+    and @node(child).parent is some(parent)
+    and @is_node(parent)
+    and @entries(parent).size < width
+}
+
+spec fn Index.keeps_levels_below(self, level: Int, was: Index) -> Bool {
+  every id: Id {
+    if was.is_node(id) and was.node(id).level < level {
+      @is_node(id)
+        and @node(id).level == was.node(id).level
+        and identical(@entries(id), was.entries(id))
+    }
+  }
+}
+
+spec fn overlap(a: Entries, b: Entries) -> Bool {
+  a.lowest() <= b.highest() and b.lowest() <= a.highest()
+}
+
+// After a leaf is split, a search that led to it leads to one of its halves.
+proof fn same_leaf_overlaps(was: Index, before: Cursor, now: Index, after: Cursor, key: u64) {
+  require was.is_searchable() and now.is_searchable() and now.has_the_same_as(was)
+  require was.is_first_from(before, key) and now.is_first_from(after, key)
+  require was.entries(before.node).size > 0
+
+  claim now.key_at(after) == was.key_at(before)
+  claim overlap(now.entries(after.node), was.entries(before.node))
+
+  (a, b) = (was.entries(before.node), now.entries(after.node))
+  read_leaves(was)
+  read_leaves(now)
+  prove now.key_at(after) == was.key_at(before)
+  if before.slot < a.size {
+    read_slot(a, before.slot)
+    read_slot(b, after.slot)
+  } else {
+    read_leaf(was, before.node)
+    read_leaf(now, after.node)
+    read_ends(a)
+    read_ends(b)
+    prove now.has(a.highest(), a.items[a.size - 1])
+    prove b.size > 0
+    prove was.has(b.highest(), b.items[b.size - 1])
+  }
 }

@@ -4,10 +4,10 @@
 // which is the only one that could grow down to it. Changes are made at a Cursor, so a caller that
 // works on a region and its neighbors descends only once.
 
-part index, shape, splitting, merging
+part index, shape, splitting, merging, regrouping
 
 import ./arena { Arena, Id }
-import ./entries { Entries, read_ends, read_slot, width }
+import ./entries { Entries, have_the_same, keep_their_bounds, read_ends, read_slot, width }
 import ./regions { Region }
 
 pub type Tree { index: Index, regions: Arena<Region> }
