@@ -146,6 +146,10 @@ fn Index.before(self, at: Cursor) -> Cursor? {
 
 // Takes a cursor that has run off its leaf to the start of the next one.
 fn Index.settled(self, at: Cursor) -> Cursor {
+  proved require @is_searchable() and @is_leaf(at.node) and 0 <= at.slot <= @entries(at.node).size
+
+  claim @owns(result)
+
   if at.slot < @entries(at.node).size { return at }
   Cursor { node: @node(at.node).next else return at, slot: 0 }
 }
@@ -206,8 +210,14 @@ fn Index.put(edit self, at: Cursor, key: u64, item: Id) {
 }
 
 fn Index.remove(edit self, at: Cursor) -> Cursor {
+  proved require @is_valid() and @owns(at) and @key_at(at) < 1 << 64
+
+  claim @is_valid() and @is_first_from(result, (old self).key_at(at))
+  claim @is_edit_of(old self, added: none, removed: (old self).key_at(at))
+
   key = @entries(at.node).keys[at.slot]
   @take_out(at)
+  proof read_leaf(self, at.node)
   if @entries(at.node).size >= min_size or @height == 0 { return @settled(at) }
   @rebalance(at.node)
   @seek(key)

@@ -4,46 +4,167 @@ part of tree
 
 // Refills a leaf that's too small, and then each ancestor that this leaves too small.
 fn Index.rebalance(edit self, leaf: Id) {
+  proved require @is_searchable() and @is_filled_except(leaf) and @root_forks()
+  proved require @is_leaf(leaf) and @height > 0
+
+  claim @is_valid() and @has_the_same_as(old self)
+
   var small = leaf
-  while @entries(small).size < min_size and @node(small).parent is some(parent) {
-    @refill(small, parent)
-    small = parent
+  for level in 0..@height {
+    invariant @is_searchable() and @is_filled_except(small) and @has_the_same_as(old self)
+    invariant @height == old @height and @is_node(small) and @node(small).level == level
+    invariant @root_forks() or small == @root
+
+    if @entries(small).size >= min_size { break }
+    small = @refill(small)
   }
 
   if @entries(@root).size == 1 { @remove_root() }
 }
 
-// Merges a node that's too small with a sibling, or evens them out if they'd fill a node.
-fn Index.refill(edit self, small: Id, parent: Id) {
+// Merges a node that's too small with a sibling, or evens them out if they'd fill a node. Returns
+// their parent.
+fn Index.refill(edit self, small: Id) -> Id {
+  proved require @is_searchable() and @is_filled_except(small) and @root_forks()
+  proved require @is_node(small) and small != @root
+
+  claim @is_searchable() and @is_filled_except(result) and @has_the_same_as(old self)
+  claim @height == old @height and (@root_forks() or result == @root)
+  claim @is_node(result) and @node(result).level == (old self).node(small).level + 1
+
+  parent = @node(small).parent else never
   slot = max(@entries(parent).slot_of(small) - 1, 0)
+  proof {
+    read_child(self, parent, slot)
+    read_child(self, parent, slot + 1)
+  }
+
   (left, right) = (@entries(parent).items[slot], @entries(parent).items[slot + 1])
   if @entries(left).size + @entries(right).size < width {
     @merge(left, right, parent, slot)
   } else {
     @even_out(left, right, parent, slot)
   }
+
+  parent
 }
 
 fn Index.even_out(edit self, left: Id, right: Id, parent: Id, slot: Int) {
+  spec was = old self
+  spec pair = Pair { left, right, parent }
+
+  proved require @is_searchable() and pair.is_at(slot, self)
+  proved require @entries(left).size + @entries(right).size >= width
+
+  claim @is_searchable() and @has_the_same_as(was) and pair.is_refilled(was, self)
+
+  proof {
+    read_pair(self, pair, slot)
+    read_slot(@entries(parent), slot)
+  }
+
   @share(left, right, (@entries(left).size + @entries(right).size) / 2)
+  spec shared = self
+  proof keep_their_bounds(@entries(left), @entries(right), was.entries(left), was.entries(right))
+  prove identical(@entries(parent), was.entries(parent))
+
   @entries(parent).set_key(slot, @entries(left).highest())
+  @node(left).key = proof_only(@entries(left).highest())
+
+  prove identical(@entries(left), shared.entries(left))
+    and identical(@entries(right), shared.entries(right))
+  prove pair.is_in(self)
+  prove every id: Id { id == right or pair.keeps_node(id, was, self) }
+  proof regrouping_is_safe(pair, was, self)
 }
 
 fn Index.merge(edit self, left: Id, right: Id, parent: Id, slot: Int) {
+  spec was = old self
+  spec pair = Pair { left, right, parent }
+
+  proved require @is_searchable() and pair.is_at(slot, self)
+  proved require min_size <= @entries(left).size + @entries(right).size <= width
+
+  claim @is_searchable() and @has_the_same_as(was) and pair.is_refilled(was, self)
+
+  proof {
+    read_pair(self, pair, slot)
+    read_slot(@entries(parent), slot)
+    read_slot(@entries(parent), slot + 1)
+  }
+
   @share(left, right, @entries(left).size + @entries(right).size)
+  spec shared = self
+  proof keep_their_bounds(@entries(left), @entries(right), was.entries(left), was.entries(right))
+  prove identical(@entries(parent), was.entries(parent))
+
   @entries(parent).remove(slot + 1)
   @entries(parent).set_key(slot, @entries(left).highest())
-
+  @node(left).key = proof_only(@entries(left).highest())
   next = @node(right).next
   @node(left).next = next
   if next is some(id) { @node(id).previous = left }
   @nodes.release(right)
+
+  prove identical(@entries(left), shared.entries(left))
+  prove pair.is_in(self)
+  prove every id: Id { id == right or pair.keeps_node(id, was, self) }
+  proof regrouping_is_safe(pair, was, self)
 }
 
 // Replaces the root by its only child.
 fn Index.remove_root(edit self) {
+  proved require @is_searchable() and @is_filled_except(@root)
+  proved require @height > 0 and @entries(@root).size == 1
+
+  claim @is_valid() and @has_the_same_as(old self)
+
+  proof {
+    read_child(self, @root, 0)
+    read_slot(@entries(@root), 0)
+  }
+
   @nodes.release(@root)
   @root = @entries(@root).items[0]
   @node(@root).parent = none
   @height -= 1
+}
+
+spec fn Pair.is_at(self, slot: Int, index: Index) -> Bool {
+  index.is_node(@parent)
+    and not index.node(@parent).is_leaf
+    and 0 <= slot < index.entries(@parent).size - 1
+    and index.entries(@parent).items[slot] == @left
+    and index.entries(@parent).items[slot + 1] == @right
+}
+
+// What's left of the pair is big enough, and no other node but their parent has changed in size.
+spec fn Pair.is_refilled(self, was: Index, now: Index) -> Bool {
+  now.root == was.root and now.height == was.height and now.is_node(@parent) and every id: Id {
+    if now.is_node(id) {
+      was.is_node(id)
+        and now.node(id).level == was.node(id).level
+        and if id == @left or id == @right {
+          now.entries(id).size >= min_size
+        } else {
+          id == @parent or now.entries(id).size == was.entries(id).size
+        }
+    }
+  }
+}
+
+// Children that are side by side are each other's neighbors.
+proof fn read_pair(index: Index, pair: Pair, slot: Int) {
+  require index.is_searchable() and pair.is_at(slot, index)
+
+  spec keys = index.entries(pair.parent).keys
+
+  claim index.is_node(pair.right) and pair.is_in(index)
+  claim pair.left != pair.right and pair.parent != pair.left and pair.parent != pair.right
+  claim keys[slot] == index.node(pair.left).key and keys[slot + 1] == index.node(pair.right).key
+  claim slot == 0 or keys[slot - 1] < index.entries(pair.left).lowest()
+
+  read_child(index, pair.parent, slot)
+  read_child(index, pair.parent, slot + 1)
+  read_slot(index.entries(pair.parent), slot)
 }
