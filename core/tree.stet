@@ -10,41 +10,224 @@ import ./arena { Arena, Id }
 import ./entries { Entries, have_the_same, keep_their_bounds, read_ends, read_slot, width }
 import ./regions { Region }
 
-pub type Tree { index: Index, regions: Arena<Region> }
+pub type Tree { index: Index, regions: Arena<Region>, members: ProofOnly<SpecSet<Region>> }
+  claim is_well_shaped(@index) and leads_to(@index, @regions, @members)
+  claim @regions.is_sound() and @regions.in_use() == @members.size()
+  claim are_apart(@members)
 
 // The position of a region, or the end, which is just past the last slot of the last leaf.
 // Inserting or removing a region spoils every cursor but the one that the call returns.
 pub type Cursor { node: Id, slot: Int }
 
-pub fn Tree.new() -> Tree { Tree { index: Index.new(), regions: Arena.new() } }
+pub fn Tree.new() -> Tree {
+  claim every region: Region { not result.has(region) }
 
-pub fn Tree.size(self) -> Int { @regions.in_use() }
+  Tree { index: Index.new(), regions: Arena.new(), members: proof_only(SpecSet<Region>()) }
+}
+
+pub fn Tree.size(self) -> Int {
+  claim result == @all().size()
+
+  @regions.in_use()
+}
 
 // Finds the first region that ends at or above an address.
-pub fn Tree.seek(self, address: u64) -> Cursor { @index.seek(address) }
+pub fn Tree.seek(self, address: u64) -> Cursor {
+  claim @is_first_from(result, address)
+
+  @index.seek(address)
+}
 
 // Returns none at the end.
-pub fn Tree.get(self, at: Cursor) -> Region? { @regions.items[try @index.get(at)] }
+pub fn Tree.get(self, at: Cursor) -> Region? {
+  proved require @owns(at)
 
-// The cursor mustn't be at the end.
-pub fn Tree.after(self, at: Cursor) -> Cursor { @index.after(at) }
+  claim if result is some(region) {
+    @has(region) and region.last == @key_at(at)
+  } else {
+    @key_at(at) == 1 << 64
+  }
 
-pub fn Tree.before(self, at: Cursor) -> Cursor? { @index.before(at) }
+  @regions.items[try @index.get(at)]
+}
+
+pub fn Tree.after(self, at: Cursor) -> Cursor {
+  proved require @is_at_region(at)
+
+  claim @is_first_from(result, @key_at(at) + 1)
+
+  @index.after(at)
+}
+
+pub fn Tree.before(self, at: Cursor) -> Cursor? {
+  proved require @owns(at)
+
+  claim if result is some(below) {
+    @owns(below) and @key_at(below) < @key_at(at) and @none_end_in(@key_at(below) + 1, @key_at(at))
+  } else {
+    @none_end_in(0, @key_at(at))
+  }
+
+  @index.before(at)
+}
 
 // Replaces a region by one that lies between the same neighbors.
 pub fn Tree.set(edit self, at: Cursor, region: Region) {
-  @regions.items[@index.item_at(at)] = region
+  spec key = (old self).key_at(at)
+
+  proved require @is_at_region(at)
+  proved require every other: Region {
+    if @has(other) and other.last != key {
+      if other.last < key { other.last < region.first } else { region.last < other.first }
+    }
+  }
+
+  claim @owns(at) and @key_at(at) == region.last
+  claim every other: Region {
+    @has(other) == (other == region or ((old self).has(other) and other.last != key))
+  }
+
+  id = @index.item_at(at)
+  @members = proof_only(@members.without(@regions.items[id]).with_key(region))
+  @regions.items[id] = region
   @index.set_key(at, region.last)
 }
 
 // Adds a region that lies in the hole just before the cursor, and returns its position.
 pub fn Tree.insert(edit self, at: Cursor, region: Region) -> Cursor {
+  proved require @is_first_from(at, region.first) and @is_clear(region.first, region.last)
+
+  claim @owns(result) and @key_at(result) == region.last
+  claim every other: Region { @has(other) == (other == region or (old self).has(other)) }
+
+  proof {
+    finds_the_same(self, at, region.first)
+    finds_a_region(self, at)
+  }
+
+  @members = proof_only(@members.with_key(region))
+  prove every other: Region {
+    is_member(@members, other) == (other == region or (old self).has(other))
+  }
+
   id = @regions.add(region)
   @index.insert(at, region.last, id)
 }
 
 // Removes a region, and returns the position of the one after it.
 pub fn Tree.remove(edit self, at: Cursor) -> Cursor {
-  @regions.release(@index.item_at(at))
-  @index.remove(at)
+  spec key = (old self).key_at(at)
+
+  proved require @is_at_region(at)
+
+  claim @is_first_from(result, key) and @key_at(result) > key
+  claim every other: Region { @has(other) == ((old self).has(other) and other.last != key) }
+
+  id = @index.item_at(at)
+  @members = proof_only(@members.without(@regions.items[id]))
+  prove every other: Region {
+    is_member(@members, other) == ((old self).has(other) and other.last != key)
+  }
+
+  @regions.release(id)
+  next = @index.remove(at)
+  prove leads_to(@index, @regions, @members)
+  proof {
+    finds_the_same(self, next, key)
+    finds_a_region(self, next)
+  }
+
+  next
+}
+
+// To its callers' proofs, a tree is a set of regions, and a cursor stands for a last address.
+
+pub spec fn Tree.all(self) -> SpecSet<Region> { @members }
+
+pub spec fn Tree.has(self, region: Region) -> Bool { is_member(@members, region) }
+
+pub spec fn Tree.owns(self, at: Cursor) -> Bool {
+  opaque
+  @index.owns(at)
+}
+
+// At the end, this is 2^64.
+pub spec fn Tree.key_at(self, at: Cursor) -> Int {
+  opaque
+
+  claim 0 <= result <= 1 << 64
+
+  @index.key_at(at)
+}
+
+pub spec fn Tree.is_at_region(self, at: Cursor) -> Bool { @owns(at) and @key_at(at) < 1 << 64 }
+
+pub spec fn Tree.none_end_in(self, start: Int, end: Int) -> Bool {
+  every region: Region {
+    if @has(region) { region.last < start or region.last >= end }
+  }
+}
+
+// Whether this is the cursor that `seek` returns for an address.
+pub spec fn Tree.is_first_from(self, at: Cursor, address: Int) -> Bool {
+  @owns(at) and address <= @key_at(at) and @none_end_in(address, @key_at(at))
+}
+
+pub spec fn Tree.is_clear(self, first: Int, last: Int) -> Bool {
+  every region: Region {
+    if @has(region) { region.last < first or last < region.first }
+  }
+}
+
+spec fn is_member(members: SpecSet<Region>, region: Region) -> Bool {
+  opaque
+  members.has(region)
+}
+
+spec fn are_apart(members: SpecSet<Region>) -> Bool {
+  every a: Region {
+    every b: Region {
+      if is_member(members, a) and is_member(members, b) {
+        a == b or a.last < b.first or b.last < a.first
+      }
+    }
+  }
+}
+
+spec fn is_well_shaped(index: Index) -> Bool {
+  opaque
+  index.is_valid()
+}
+
+// The leaves lead from the last address of each member to that region, and nowhere else.
+spec fn leads_to(index: Index, regions: Arena<Region>, members: SpecSet<Region>) -> Bool {
+  opaque
+  (every key: u64 {
+    every id: Id {
+      if index.has(key, id) {
+        regions.has(id) and regions.items[id].last == key and is_member(members, regions.items[id])
+      }
+    }
+  })
+    and every region: Region {
+      if is_member(members, region) {
+        any id: Id {
+          index.has(region.last, id) and regions.has(id) and regions.items[id] == region
+        }
+      }
+    }
+}
+
+proof fn finds_the_same(tree: Tree, at: Cursor, address: Int) {
+  claim tree.is_first_from(at, address) == tree.index.is_first_from(at, address)
+
+  read_leaves(tree.index)
+}
+
+pub proof fn finds_a_region(tree: Tree, at: Cursor) {
+  claim if tree.is_at_region(at) {
+    any region: Region { tree.has(region) and region.last == tree.key_at(at) }
+  }
+
+  read_leaves(tree.index)
 }
