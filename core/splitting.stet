@@ -91,6 +91,7 @@ fn Index.add_root(edit self) {
   claim @keeps_levels_below(@height, old self) and @height == old @height + 1
   claim @has_room_above(old @root) and @node(old @root).parent == @root
 
+  proof has_room_to_grow(self)
   child = @root
   @root =
     @nodes.add(Node { is_leaf: false, level: proof_only(@height + 1), key: proof_only(@highest) })

@@ -4,7 +4,7 @@
 // which is the only one that could grow down to it. Changes are made at a Cursor, so a caller that
 // works on a region and its neighbors descends only once.
 
-part index, shape, splitting, merging, regrouping
+part index, shape, splitting, merging, regrouping, balance
 
 import ./arena { Arena, Id }
 import ./entries { Entries, have_the_same, keep_their_bounds, read_ends, read_slot, width }
