@@ -5,14 +5,17 @@
 
 pub module
 
+part core/terms, core/spans, core/editing
+
 import ./core/faults
-import ./core/regions as core { last_address }
-import ./core/tree { Cursor, Tree }
+import ./core/regions as core { is_further, last_address, should_join }
+import ./core/tree { Cursor, Tree, finds_a_region }
 
 pub type Access = core.Access
 pub type Permissions = core.Permissions
 pub type Source = core.Source
 pub type Region = core.Region
+pub type Byte = core.Byte
 pub type PageSize = faults.PageSize
 pub type Page = faults.Page
 pub type Refusal = faults.Refusal
@@ -57,28 +60,63 @@ Error is Shown {
 }
 
 pub type RegionMap { tree: Tree, pub readonly page_size: PageSize, pub readonly guard_gap: u64 }
+  claim has_whole_pages(@tree, @page_size)
+  claim is_fully_joined(@tree)
+  claim every method {
+    @page_size == old @page_size and @guard_gap == old @guard_gap
+  }
+
+// Two neighboring addresses are in one region exactly when their permissions match and their
+// sources continue without a break.
+pub proof fn joins_exactly(map: RegionMap, lower: u64, upper: u64) {
+  require upper == lower + 1
+
+  claim if map.byte_at(lower) is some(a) and map.byte_at(upper) is some(b) {
+    (map.region_at(lower) == map.region_at(upper))
+      == (a.permissions == b.permissions and is_further(a.source, 1, b.source))
+  }
+}
 
 // The guard gap is how many bytes above each region no stack may grow into. Its default is Linux's.
 pub fn RegionMap.new(page_size: PageSize = 4096, guard_gap: u64 = 1 << 20) -> RegionMap {
+  claim result.page_size == page_size and result.guard_gap == guard_gap
+  claim every address: u64 { result.byte_at(address) is none }
+
   RegionMap { tree: Tree.new(), page_size, guard_gap }
 }
 
-pub fn RegionMap.region_count(self) -> Int { @tree.size() }
+pub fn RegionMap.region_count(self) -> Int {
+  claim result == @tree.all().size()
+
+  @tree.size()
+}
 
 pub fn RegionMap.region_at(self, address: u64) -> Region? {
+  claim every region: Region { (result == region) == (@has(region) and region.has(address)) }
+  claim @byte_at(address) == if result is some(region) { region.byte_at(address) } else { none }
+
   region = try @tree.get(@tree.seek(address))
   if region.has(address) { region } else { none }
 }
 
 // The regions in order, starting with the first that ends at or above `from`.
 pub fn RegionMap.regions(self, from: u64 = 0) -> Regions {
+  claim every region: Region { result.has(region) == (@has(region) and region.last >= from) }
+
   Regions { tree: @tree, at: @tree.seek(from) }
 }
 
 pub type Regions { tree: read Tree, at: Cursor }
+  claim @tree.owns(@at)
 
 pub Regions is Iterator {
   fn next(edit self) -> Region? {
+    // It yields each region once, from the lowest up.
+    claim every region: Region { (old self).has(region) == (result == region or @has(region)) }
+    claim every later: Region {
+      if @has(later) { result is some(region) and region.last < later.first }
+    }
+
     region = try @tree.get(@at)
     @at = @tree.after(@at)
     region
@@ -89,6 +127,22 @@ pub Regions is Iterator {
 pub fn RegionMap.fault(edit self, address: u64, access: Access) -> Fault {
   claim result == (old self).decide(address, access)
   claim result is :extend_stack(_) or identical(self, old self)
+  claim if result is :extend_stack(added) {
+    every other: u64 {
+      if added.has(other) {
+        (old self).byte_at(other) is none and @byte_at(other) == added.byte_at(other)
+      } else {
+        @byte_at(other) == (old self).byte_at(other)
+      }
+    }
+  }
+
+  // Nothing that a fault maps is in the guard gap above anything that was mapped before.
+  claim every ours: u64 {
+    if (old self).byte_at(ours) is none and @byte_at(ours) is not none {
+      (old self).is_free(ours - @guard_gap, ours)
+    }
+  }
 
   fault = @decide(address, access)
   if fault is :extend_stack(added) { _ = @fill(@tree.seek(added.first), added) }
@@ -97,13 +151,49 @@ pub fn RegionMap.fault(edit self, address: u64, access: Access) -> Fault {
 
 // Says what `fault` would, and changes nothing.
 pub fn RegionMap.decide(self, address: u64, access: Access) -> Fault {
+  spec start = faults.page_start(address, @page_size)
+
   claim never allocates
+  claim if @byte_at(address) is some(byte) {
+    if byte.permissions.allow(access) {
+      result is :supply(found)
+        and found.start == start
+        and found.permissions == byte.permissions
+        and is_further(found.source, address - start, byte.source)
+    } else {
+      result == :refuse(:denied(byte.permissions))
+    }
+  }
+
+  claim if @is_free(address, 1 << 64) { result == :refuse(:unmapped) }
+  claim every above: Region {
+    if @has(above) and address < above.first and @is_free(address, above.first) {
+      @is_answer_below(result, above, start, access)
+    }
+  }
+
+  claim if result is :extend_stack(added) {
+    is_aligned(added.first, added.last, @page_size)
+      and @tree.is_clear(added.first - @guard_gap, added.last)
+  }
 
   page = faults.page_start(address, @page_size)
+  proof no_boundary_in_page(self, page, address)
   at = @tree.seek(page)
   region = @tree.get(at) else return :refuse(:unmapped)
+  prove @byte_at(max(region.first, address)) is not none
   if region.first <= page { return faults.in_region(region, page, access) }
-  faults.in_hole(@region_before(at), region, page, access, @page_size, @guard_gap)
+
+  below = @region_before(at)
+  prove @is_free(page - @guard_gap, page) != faults.is_guarded(page, below, @guard_gap) by {
+    if below is some(neighbor) { prove @byte_at(neighbor.last) is not none }
+  }
+
+  prove every above: Region {
+    if @has(above) and address < above.first and @is_free(address, above.first) { above == region }
+  }
+
+  faults.in_hole(below, region, page, access, @page_size, @guard_gap)
 }
 
 // Maps pages to a source, whose given byte appears at `start`.
@@ -115,7 +205,31 @@ pub fn RegionMap.place(
   source: Source,
   if_occupied: IfOccupied = :reject,
 ) fails Error {
+  spec was = old self
+  spec end = start + size
+
+  claim succeeds
+    == (was.are_pages(start, size)
+      and source.reaches(size - 1)
+      and (if_occupied is :replace or was.is_free(start, end)))
+  claim if fails error {
+    match error {
+      :offset_overflow => size > 0 and not source.reaches(size - 1)
+      :occupied(address) => if_occupied is :reject and was.is_lowest_mapped(address, start, end)
+      else => was.is_flaw_of(error, start, size)
+    }
+  }
+
   claim if fails { identical(self, old self) }
+  claim if succeeds {
+    every address: u64 {
+      if start <= address < end {
+        @shows(address, Byte { permissions, source }, address - start)
+      } else {
+        @byte_at(address) == was.byte_at(address)
+      }
+    }
+  }
 
   span = @pages(start, size)
   if not source.reaches(size - 1) { fail :offset_overflow }
@@ -126,7 +240,16 @@ pub fn RegionMap.place(
 
 // Unmaps pages. It's fine if some or all of them weren't mapped.
 pub fn RegionMap.remove(edit self, start: u64, size: u64) fails Error {
+  spec was = old self
+
+  claim succeeds == was.are_pages(start, size)
+  claim if fails error { was.is_flaw_of(error, start, size) }
   claim if fails { identical(self, old self) }
+  claim if succeeds {
+    every address: u64 {
+      @byte_at(address) == if start <= address < start + size { none } else { was.byte_at(address) }
+    }
+  }
 
   span = @pages(start, size)
   _ = @clear(@tree.seek(start), span)
@@ -134,19 +257,33 @@ pub fn RegionMap.remove(edit self, start: u64, size: u64) fails Error {
 
 // Changes the permissions of pages, which all have to be mapped.
 pub fn RegionMap.protect(edit self, start: u64, size: u64, permissions: Permissions) fails Error {
+  spec was = old self
+  spec end = start + size
+
+  claim succeeds == (was.are_pages(start, size) and was.is_mapped(start, end))
+  claim if fails error {
+    match error {
+      :unmapped(address) => was.is_lowest_free(address, start, end)
+      else => was.is_flaw_of(error, start, size)
+    }
+  }
+
   claim if fails { identical(self, old self) }
+  claim if succeeds { @is_protected(was, start, end, permissions) }
 
   span = @pages(start, size)
   var at = @tree.seek(start)
   @check_mapped(at, span)
+  spec var done = i128(start)
   while @tree.get(at) is some(region) and region.first <= span.last {
-    if region.permissions == permissions {
-      at = @tree.after(at)
-    } else {
-      part = span.part_of(region)
-      hole = @clear(at, Span { first: part.first, last: part.last })
-      at = @fill(hole, Region { ..part, permissions })
-    }
+    invariant @page_size == was.page_size and @guard_gap == was.guard_gap
+    invariant start <= done and @tree.is_first_from(at, done)
+    invariant @is_protected(was, start, min(done, end), permissions)
+    decreases (1 << 64) - done
+
+    at = @protect_part(at, span.part_of(region), permissions)
+    spec done = @tree.key_at(at) + 1
+    at = @tree.after(at)
   }
 }
 
@@ -201,99 +338,4 @@ pub fn RegionMap.move(edit self, start: u64, size: u64, to: u64, if_occupied: If
     at = @fill(hole, part)
     hole = @tree.after(at)
   }
-}
-
-// A run of addresses, including `last`.
-type Span { first: u64, last: u64 } where first <= last
-
-fn Span.part_of(self, region: Region) -> Region {
-  region.part(max(region.first, @first), min(region.last, @last))
-}
-
-// What's left of this span without another of the same size, which can only cover one end of it.
-fn Span.outside(self, other: Span) -> Span? {
-  require @last - @first == other.last - other.first
-
-  claim every address: u64 {
-    (result is some(rest) and rest.first <= address <= rest.last)
-      == (@first <= address <= @last and not other.first <= address <= other.last)
-  }
-
-  if @first < other.first {
-    return Span { first: @first, last: min(@last, other.first - 1) }
-  }
-
-  if @last > other.last {
-    return Span { first: max(@first, other.last + 1), last: @last }
-  }
-
-  none
-}
-
-fn RegionMap.pages(self, start: u64, size: u64) -> Span fails Error {
-  if start & (@page_size - 1) != 0 { fail :unaligned(start) }
-  if size & (@page_size - 1) != 0 { fail :unaligned(size) }
-  if size == 0 { fail :empty }
-  Span { first: start, last: start.checked_add(size - 1) else fail :address_overflow }
-}
-
-fn RegionMap.region_before(self, at: Cursor) -> Region? { @tree.get(try @tree.before(at)) }
-
-// Each function below that takes a cursor expects the one that `seek` returns for the first address
-// of its span or region.
-
-fn RegionMap.check_free(self, at: Cursor, span: Span) fails Error {
-  if @tree.get(at) is some(region) and region.first <= span.last {
-    fail :occupied(max(region.first, span.first))
-  }
-}
-
-fn RegionMap.check_mapped(self, from: Cursor, span: Span) fails Error {
-  var at = from, needed = span.first
-  while @tree.get(at) is some(region) and region.first <= needed {
-    if region.last >= span.last { return }
-    needed = region.last + 1
-    at = @tree.after(at)
-  }
-
-  fail :unmapped(needed)
-}
-
-// Unmaps a span, keeping the parts of regions that stick out of it. Returns the hole's cursor.
-fn RegionMap.clear(edit self, from: Cursor, span: Span) -> Cursor {
-  var at = from
-  while @tree.get(at) is some(region) and region.first <= span.last {
-    if region.last > span.last {
-      @tree.set(at, region.part(span.last + 1, region.last))
-      if region.first >= span.first { return at }
-      at = @tree.insert(at, region.part(region.first, span.first - 1))
-      return @tree.after(at)
-    }
-
-    if region.first < span.first {
-      @tree.set(at, region.part(region.first, span.first - 1))
-      at = @tree.after(at)
-    } else {
-      at = @tree.remove(at)
-    }
-  }
-
-  at
-}
-
-// Puts a region in a hole, joined to each neighbor that it continues. Returns where it ended up.
-// Every page is mapped through here, so no two regions that should join are ever left apart.
-fn RegionMap.fill(edit self, hole: Cursor, region: Region) -> Cursor {
-  with_upper = if @tree.get(hole) is some(upper) { region.joined_to(upper) } else { none }
-  if @tree.before(hole) is some(below)
-      and @tree.get(below) is some(lower)
-      and lower.joined_to(with_upper else region) is some(whole) {
-    at = if with_upper is none { below } else { @tree.remove(below) }
-    @tree.set(at, whole)
-    return at
-  }
-
-  joined = with_upper else return @tree.insert(hole, region)
-  @tree.set(hole, joined)
-  hole
 }

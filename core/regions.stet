@@ -66,8 +66,20 @@ pub fn Region.part(self, first: u64, last: u64) -> Region {
   require @first <= first <= last <= @last
 
   claim result.first == first and result.last == last and agrees(result, self)
+  claim every address: u64 {
+    if result.has(address) { result.byte_at(address) == @byte_at(address) }
+  }
 
   Region { first, last, permissions: @permissions, source: @source_at(first) }
+}
+
+pub fn Region.protected(self, permissions: Permissions) -> Region {
+  claim result.first == @first and result.last == @last and result.permissions == permissions
+  claim every address: u64 {
+    if @byte_at(address) is some(byte) { result.byte_at(address) == Byte { ..byte, permissions } }
+  }
+
+  Region { ..self, permissions }
 }
 
 pub fn Region.moved_to(self, first: u64) -> Region {
@@ -106,6 +118,12 @@ pub fn Region.joined_to(self, next: Region) -> Region? {
       and agrees(next, whole)
   }
 
+  claim every address: u64 {
+    if result is some(whole) {
+      whole.byte_at(address) == (@byte_at(address) else next.byte_at(address))
+    }
+  }
+
   if @last >= next.first or next.first - @last != 1 { return none }
   if @permissions != next.permissions { return none }
   distance = next.first - @first
@@ -114,6 +132,19 @@ pub fn Region.joined_to(self, next: Region) -> Region? {
 }
 
 // The claims are written in these terms. Their arithmetic is exact, so nothing here can wrap.
+
+// What one address shows.
+pub spec data Byte { permissions: Permissions, source: Source }
+
+pub spec fn Region.byte_at(self, address: Int) -> Byte? {
+  opaque
+
+  claim (result is not none) == (@first <= address <= @last)
+  claim if result is some(byte) { byte.permissions == @permissions }
+
+  if not @first <= address <= @last { return none }
+  Byte { permissions: @permissions, source: @source_at(u64(address)) }
+}
 
 // Whether `later` is the byte that lies `distance` after `earlier` in the same source.
 pub spec fn is_further(earlier: Source, distance: Int, later: Source) -> Bool {

@@ -1,0 +1,119 @@
+// The changes that calls are made of. One that takes a cursor needs what `seek` returns for the
+// first address of its span or region.
+
+part of regionmap
+
+// Unmaps a span, keeping the parts of regions that stick out of it. Returns the hole's cursor.
+fn RegionMap.clear(edit self, from: Cursor, span: Span) -> Cursor {
+  proved require @tree.is_first_from(from, span.first)
+    and is_aligned(span.first, span.last, @page_size)
+
+  claim @tree.is_first_from(result, span.first) and @tree.is_clear(span.first, span.last)
+  claim every address: u64 {
+    @byte_at(address)
+      == if span.first <= address <= span.last { none } else { (old self).byte_at(address) }
+  }
+
+  var at = from
+  while @tree.get(at) is some(region) and region.first <= span.last {
+    invariant @tree.is_first_from(at, span.first)
+    invariant has_whole_pages(@tree, @page_size) and is_fully_joined(@tree)
+    invariant every address: u64 {
+      span.first <= address <= span.last or @byte_at(address) == (old self).byte_at(address)
+    }
+
+    decreases (1 << 64) - @tree.key_at(at)
+
+    spec was = @tree
+    if region.last > span.last {
+      @tree.set(at, region.part(span.last + 1, region.last))
+      prove every address: u64 {
+        region.first <= address <= span.last or byte_in(@tree, address) == byte_in(was, address)
+      }
+
+      if region.first >= span.first { return at }
+      at = @tree.insert(at, region.part(region.first, span.first - 1))
+      prove every address: u64 {
+        span.first <= address <= span.last or byte_in(@tree, address) == byte_in(was, address)
+      }
+
+      prove @tree.is_clear(span.first, span.last)
+      return @tree.after(at)
+    }
+
+    if region.first < span.first {
+      @tree.set(at, region.part(region.first, span.first - 1))
+      prove @tree.none_end_in(span.first, region.last + 1)
+      at = @tree.after(at)
+      proof finds_a_region(@tree, at)
+    } else {
+      at = @tree.remove(at)
+    }
+  }
+
+  at
+}
+
+// Puts a region in a hole, joined to each neighbor that it continues. Returns where it ended up.
+// Every page is mapped through here, so no two regions that should join are ever left apart.
+fn RegionMap.fill(edit self, hole: Cursor, region: Region) -> Cursor {
+  proved require @tree.is_first_from(hole, region.first)
+    and @tree.is_clear(region.first, region.last)
+  proved require is_aligned(region.first, region.last, @page_size)
+
+  claim every address: u64 {
+    @byte_at(address)
+      == if region.has(address) { region.byte_at(address) } else { (old self).byte_at(address) }
+  }
+
+  claim @is_at(result, region.last)
+
+  with_upper = if @tree.get(hole) is some(upper) { region.joined_to(upper) } else { none }
+  if @tree.before(hole) is some(below)
+      and @tree.get(below) is some(lower)
+      and lower.joined_to(with_upper else region) is some(whole) {
+    at = if with_upper is none { below } else { @tree.remove(below) }
+    @tree.set(at, whole)
+    return at
+  }
+
+  joined = with_upper else return @tree.insert(hole, region)
+  @tree.set(hole, joined)
+  hole
+}
+
+// Changes the permissions of a part of one region. Returns where that part ended up.
+fn RegionMap.protect_part(edit self, at: Cursor, part: Region, permissions: Permissions) -> Cursor {
+  proved require @tree.is_first_from(at, part.first)
+    and is_aligned(part.first, part.last, @page_size)
+  proved require @is_at(at, part.last) and @shows_all_of(part)
+
+  claim @is_protected(old self, part.first, part.last + 1, permissions)
+    and @is_at(result, part.last)
+  claim every address: u64 {
+    if part.last <= address <= @tree.key_at(result) {
+      @byte_at(address) is some(byte) and byte.permissions == permissions
+    }
+  }
+
+  prove @byte_at(part.last) == part.byte_at(part.last)
+  if part.permissions == permissions { return at }
+  hole = @clear(at, Span { first: part.first, last: part.last })
+  changed = part.protected(permissions)
+  whole = @fill(hole, changed)
+  prove @byte_at(part.last) == changed.byte_at(part.last)
+  whole
+}
+
+// Whether a cursor is at the region that has an address.
+spec fn RegionMap.is_at(self, at: Cursor, address: u64) -> Bool {
+  @tree.is_at_region(at) and any region: Region {
+    @has(region) and region.has(address) and region.last == @tree.key_at(at)
+  }
+}
+
+spec fn RegionMap.shows_all_of(self, part: Region) -> Bool {
+  every address: u64 {
+    if part.has(address) { @byte_at(address) == part.byte_at(address) }
+  }
+}

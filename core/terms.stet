@@ -1,0 +1,152 @@
+// The terms in which a map's claims are written. A range here includes `start` and not `end`.
+
+part of regionmap
+
+pub spec fn RegionMap.has(self, region: Region) -> Bool { @tree.has(region) }
+
+// What an address shows, or none if it isn't mapped.
+pub spec fn RegionMap.byte_at(self, address: Int) -> Byte? { byte_in(@tree, address) }
+
+spec fn byte_in(tree: Tree, address: Int) -> Byte? {
+  opaque
+
+  claim every region: Region {
+    if tree.has(region) and region.first <= address <= region.last {
+      result == region.byte_at(address)
+    }
+  }
+
+  claim result is none
+    or any region: Region { tree.has(region) and region.first <= address <= region.last }
+
+  regions = tree.all().keys()
+  at = try regions.find_where(region => region.first <= address <= region.last)
+  regions[at].byte_at(address)
+}
+
+// Whether the iterator has yet to yield a region.
+pub spec fn Regions.has(self, region: Region) -> Bool {
+  @tree.has(region) and region.last >= @tree.key_at(@at)
+}
+
+// Whether an address shows what lies `distance` after a byte in its source, with its permissions.
+pub spec fn RegionMap.shows(self, address: Int, from: Byte, distance: Int) -> Bool {
+  @byte_at(address) is some(byte)
+    and byte.permissions == from.permissions
+    and is_further(from.source, distance, byte.source)
+}
+
+pub spec fn RegionMap.is_free(self, start: Int, end: Int) -> Bool {
+  every address: u64 {
+    if start <= address < end { @byte_at(address) is none }
+  }
+}
+
+pub spec fn RegionMap.is_mapped(self, start: Int, end: Int) -> Bool {
+  every address: u64 {
+    if start <= address < end { @byte_at(address) is not none }
+  }
+}
+
+pub spec fn RegionMap.is_lowest_free(self, address: Int, start: Int, end: Int) -> Bool {
+  start <= address < end and @byte_at(address) is none and @is_mapped(start, address)
+}
+
+pub spec fn RegionMap.is_lowest_mapped(self, address: Int, start: Int, end: Int) -> Bool {
+  start <= address < end and @byte_at(address) is not none and @is_free(start, address)
+}
+
+// Whether this differs from `was` only in that a range has these permissions.
+pub spec fn RegionMap.is_protected(
+  self,
+  was: RegionMap,
+  start: Int,
+  end: Int,
+  permissions: Permissions,
+) -> Bool {
+  every address: u64 {
+    if start <= address < end and was.byte_at(address) is some(byte) {
+      @byte_at(address) == Byte { ..byte, permissions }
+    } else {
+      @byte_at(address) == was.byte_at(address)
+    }
+  }
+}
+
+// Whether a start and a size name one or more whole pages of the address space.
+pub spec fn RegionMap.are_pages(self, start: u64, size: u64) -> Bool {
+  is_boundary(start, @page_size)
+    and is_boundary(size, @page_size)
+    and size > 0
+    and start + size <= 1 << 64
+}
+
+// Whether an error is a true reason why they don't.
+pub spec fn RegionMap.is_flaw_of(self, error: Error, start: u64, size: u64) -> Bool {
+  match error {
+    :unaligned(number) =>
+      (number == start or number == size) and not is_boundary(number, @page_size)
+    :empty => size == 0
+    :address_overflow => start + size > 1 << 64
+    else => false
+  }
+}
+
+// Whether this is what a fault means at a page in the hole just below a region.
+pub spec fn RegionMap.is_answer_below(
+  self,
+  answer: Fault,
+  above: Region,
+  page: u64,
+  access: Access,
+) -> Bool {
+  :stack(room) = above.source else return answer == :refuse(:unmapped)
+  limit = above.first - room
+  if page < limit - max(@guard_gap, @page_size) { return answer == :refuse(:unmapped) }
+  if page < limit { return answer == :refuse(:stack_overflow) }
+  if not @is_free(page - @guard_gap, page) { return answer == :refuse(:guard_gap) }
+  if not above.permissions.allow(access) { return answer == :refuse(:denied(above.permissions)) }
+  answer is :extend_stack(added) and added.first == page and should_join(added, above)
+}
+
+spec fn is_boundary(number: Int, page_size: PageSize) -> Bool {
+  opaque
+  number % page_size == 0
+}
+
+proof fn boundaries_add(a: Int, b: Int, page_size: PageSize) {
+  require a >= 0 and b >= 0
+
+  claim if is_boundary(a, page_size) { is_boundary(a + b, page_size) == is_boundary(b, page_size) }
+}
+
+spec fn is_aligned(first: u64, last: u64, page_size: PageSize) -> Bool {
+  is_boundary(first, page_size) and is_boundary(last + 1, page_size)
+}
+
+spec fn has_whole_pages(tree: Tree, page_size: PageSize) -> Bool {
+  every region: Region {
+    if tree.has(region) { is_aligned(region.first, region.last, page_size) }
+  }
+}
+
+spec fn is_fully_joined(tree: Tree) -> Bool {
+  opaque
+  every lower: Region {
+    every upper: Region {
+      if tree.has(lower) and tree.has(upper) { not should_join(lower, upper) }
+    }
+  }
+}
+
+// No region begins or ends partway through a page.
+proof fn no_boundary_in_page(map: RegionMap, page: u64, address: u64) {
+  require page % map.page_size == 0 and page <= address < page + map.page_size
+
+  claim is_boundary(page, map.page_size)
+  claim every region: Region {
+    if map.has(region) {
+      not page < region.first <= address and not page <= region.last < address
+    }
+  }
+}
