@@ -290,25 +290,56 @@ pub fn RegionMap.protect(edit self, start: u64, size: u64, permissions: Permissi
 // Changes the size of a run of pages, which all have to be mapped, and keeps its start. New pages
 // have to be free, and continue the last old one. To grow where there's no room, move it first.
 pub fn RegionMap.resize(edit self, start: u64, size: u64, new_size: u64) fails Error {
+  spec was = old self
+  spec end = start + size
+  spec new_end = start + new_size
+  spec is_guarded = new_size > size and was.is_guarded_stack(end)
+  spec runs_out = new_size > size and was.runs_out(end, new_size - size)
+
+  claim succeeds
+    == (was.are_pages(start, size)
+      and was.are_pages(start, new_size)
+      and was.is_mapped(start, end)
+      and was.is_free(end, new_end)
+      and not is_guarded
+      and not runs_out)
+  claim if fails error {
+    match error {
+      :unmapped(address) => was.is_lowest_free(address, start, end)
+      :occupied(address) => was.is_lowest_mapped(address, end, new_end)
+      :guard_gap => is_guarded
+      :offset_overflow => runs_out
+      else => was.is_flaw_of(error, start, size) or was.is_flaw_of(error, start, new_size)
+    }
+  }
+
   claim if fails { identical(self, old self) }
+  claim if succeeds and new_size > size { @is_continued(was, end, new_end) }
+  claim if succeeds and new_size <= size {
+    every address: u64 {
+      @byte_at(address) == if new_end <= address < end { none } else { was.byte_at(address) }
+    }
+  }
+
+  // No new byte of a stack is in the guard gap above any region but the one that grew.
+  claim every ours: u64 {
+    if was.byte_at(ours) is none and @byte_at(ours) is some(byte) and byte.source is :stack(_) {
+      every other: Region {
+        if was.has(other) and other.last < ours and other.last != end - 1 {
+          ours - other.last > @guard_gap
+        }
+      }
+    }
+  }
 
   span = @pages(start, size)
   last = @pages(start, new_size).last
   @check_mapped(@tree.seek(start), span)
-  if new_size < size { @remove(start + new_size, size - new_size) }
-  if new_size <= size { return }
-
-  added = Span { first: span.last + 1, last }
-  hole = @tree.seek(added.first)
-  @check_free(hole, added)
-  top = @tree.seek(span.last)
-  region = @tree.get(top) else panic("the old pages are mapped")
-  if region.source is :stack(_)
-      and faults.is_guarded(added.first, @region_before(top), @guard_gap) {
-    fail :guard_gap
+  if last > span.last {
+    @grow_into(Span { first: span.last + 1, last })
+  } else if last < span.last {
+    _ = @clear(@tree.seek(last + 1), Span { first: last + 1, last: span.last })
   }
-
-  _ = @fill(hole, region.continued_to(last) else fail :offset_overflow)
 }
 
 // Moves pages, which all have to be mapped, with their permissions and the bytes that they show.

@@ -105,6 +105,52 @@ fn RegionMap.protect_part(edit self, at: Cursor, part: Region, permissions: Perm
   whole
 }
 
+// Continues the region that ends just below a span, to the end of that span.
+fn RegionMap.grow_into(edit self, span: Span) fails Error {
+  spec was = old self
+  spec end = span.last + 1
+  spec is_guarded = was.is_guarded_stack(span.first)
+  spec runs_out = span.first > 0 and was.runs_out(span.first, end - span.first)
+
+  proved require is_aligned(span.first, span.last, @page_size)
+    and @byte_at(span.first - 1) is not none
+
+  claim succeeds == (was.is_free(span.first, end) and not is_guarded and not runs_out)
+  claim if fails error {
+    match error {
+      :occupied(address) => was.is_lowest_mapped(address, span.first, end)
+      :guard_gap => is_guarded
+      :offset_overflow => runs_out
+      else => false
+    }
+  }
+
+  claim if fails { identical(self, was) } else { @is_continued(was, span.first, end) }
+  claim if succeeds and was.byte_at(span.first - 1) is some(byte) and byte.source is :stack(_) {
+    every other: Region {
+      if was.has(other) and other.last < end and other.last != span.first - 1 {
+        span.first - other.last > @guard_gap
+      }
+    }
+  }
+
+  hole = @tree.seek(span.first)
+  @check_free(hole, span)
+  top = @tree.seek(span.first - 1)
+  region = @tree.get(top) else never
+  prove region.last == span.first - 1 and @byte_at(region.last) == region.byte_at(region.last)
+  if region.source is :stack(_) {
+    below = @region_before(top)
+    proof if below is some(neighbor) { prove @byte_at(neighbor.last) is not none }
+    prove @is_free(span.first - @guard_gap, region.first)
+      != faults.is_guarded(span.first, below, @guard_gap)
+    if faults.is_guarded(span.first, below, @guard_gap) { fail :guard_gap }
+  }
+
+  prove not was.is_guarded_stack(span.first)
+  _ = @fill(hole, region.continued_to(span.last) else fail :offset_overflow)
+}
+
 // Whether a cursor is at the region that has an address.
 spec fn RegionMap.is_at(self, at: Cursor, address: u64) -> Bool {
   @tree.is_at_region(at) and any region: Region {

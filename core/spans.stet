@@ -63,6 +63,7 @@ fn RegionMap.check_free(self, at: Cursor, span: Span) fails Error {
   proved require @tree.is_first_from(at, span.first)
 
   claim succeeds == @is_free(span.first, span.last + 1)
+  claim if succeeds { @tree.is_clear(span.first, span.last) }
   claim if fails error {
     error is :occupied(address) and @is_lowest_mapped(address, span.first, span.last + 1)
   }

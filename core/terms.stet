@@ -92,6 +92,32 @@ pub spec fn RegionMap.is_flaw_of(self, error: Error, start: u64, size: u64) -> B
   }
 }
 
+// Whether a stack ends at `end`, and the next address is in the guard gap above something below it.
+pub spec fn RegionMap.is_guarded_stack(self, end: Int) -> Bool {
+  any stack: Region {
+    @has(stack)
+      and stack.last + 1 == end
+      and stack.source is :stack(_)
+      and not @is_free(end - @guard_gap, stack.first)
+  }
+}
+
+// Whether the source of what ends at `end` has fewer than `count` more bytes.
+pub spec fn RegionMap.runs_out(self, end: Int, count: u64) -> Bool {
+  @byte_at(end - 1) is some(top) and not top.source.reaches(count)
+}
+
+// Whether this differs from `was` only in that a range continues the byte below it.
+pub spec fn RegionMap.is_continued(self, was: RegionMap, start: Int, end: Int) -> Bool {
+  was.byte_at(start - 1) is some(top) and every address: u64 {
+    if start <= address < end {
+      @shows(address, top, address - (start - 1))
+    } else {
+      @byte_at(address) == was.byte_at(address)
+    }
+  }
+}
+
 // Whether this is what a fault means at a page in the hole just below a region.
 pub spec fn RegionMap.is_answer_below(
   self,
