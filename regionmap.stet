@@ -346,7 +346,39 @@ pub fn RegionMap.resize(edit self, start: u64, size: u64, new_size: u64) fails E
 // They may belong to several regions, and may land partly where they were.
 pub fn RegionMap.move(edit self, start: u64, size: u64, to: u64, if_occupied: IfOccupied = :reject)
     fails Error {
+  spec was = old self
+  spec end = start + size
+
+  claim succeeds
+    == (was.are_pages(start, size)
+      and was.are_pages(to, size)
+      and was.is_mapped(start, end)
+      and (if_occupied is :replace or was.is_free_without(to, to + size, start, end)))
+  claim if fails error {
+    match error {
+      :unmapped(address) => was.is_lowest_free(address, start, end)
+      :occupied(address) => if_occupied is :reject
+        and to <= address < to + size
+        and not start <= address < end
+        and was.byte_at(address) is not none
+        and was.is_free_without(to, address, start, end)
+      else => was.is_flaw_of(error, start, size) or was.is_flaw_of(error, to, size)
+    }
+  }
+
   claim if fails { identical(self, old self) }
+  claim if succeeds {
+    every address: u64 {
+      @byte_at(address)
+        == if to <= address < to + size {
+          was.byte_at(address - to + start)
+        } else if start <= address < end {
+          none
+        } else {
+          was.byte_at(address)
+        }
+    }
+  }
 
   origin = @pages(start, size)
   target = @pages(to, size)
@@ -356,17 +388,7 @@ pub fn RegionMap.move(edit self, start: u64, size: u64, to: u64, if_occupied: If
     @check_free(@tree.seek(claimed.first), claimed)
   }
 
-  var parts = List<Region>()
-  for region in (Regions { tree: @tree, at: from }) {
-    part = origin.part_of(region)
-    parts.push(part.moved_to(to + (part.first - start)))
-    if part.last == origin.last { break }
-  }
-
+  parts = @moved_parts(from, origin, target)
   _ = @clear(from, origin)
-  var hole = @clear(@tree.seek(to), target)
-  for part in parts {
-    at = @fill(hole, part)
-    hole = @tree.after(at)
-  }
+  @fill_with(@clear(@tree.seek(to), target), target, parts)
 }

@@ -86,7 +86,7 @@ fn RegionMap.fill(edit self, hole: Cursor, region: Region) -> Cursor {
 fn RegionMap.protect_part(edit self, at: Cursor, part: Region, permissions: Permissions) -> Cursor {
   proved require @tree.is_first_from(at, part.first)
     and is_aligned(part.first, part.last, @page_size)
-  proved require @is_at(at, part.last) and @shows_all_of(part)
+  proved require @is_at(at, part.last) and @shows_all_of(part, 0)
 
   claim @is_protected(old self, part.first, part.last + 1, permissions)
     and @is_at(result, part.last)
@@ -151,6 +151,110 @@ fn RegionMap.grow_into(edit self, span: Span) fails Error {
   _ = @fill(hole, region.continued_to(span.last) else fail :offset_overflow)
 }
 
+// The regions that a move will put in its target.
+fn RegionMap.moved_parts(self, from: Cursor, origin: Span, target: Span) -> List<Region> {
+  spec distance = target.first - origin.first
+
+  proved require @tree.is_first_from(from, origin.first)
+    and @is_mapped(origin.first, origin.last + 1)
+  proved require is_aligned(origin.first, origin.last, @page_size)
+  proved require is_boundary(target.first, @page_size) and target.last == origin.last + distance
+
+  claim tiles(result, target.first, target.last + 1, @page_size)
+  claim every part in result { @shows_all_of(part, distance) }
+
+  var parts = List<Region>(), at = from
+  spec var next = origin.first
+  loop {
+    invariant origin.first <= next <= origin.last and @tree.is_first_from(at, next)
+    invariant next == origin.first or any lower: Region { @has(lower) and lower.last + 1 == next }
+    invariant tiles(parts, target.first, next + distance, @page_size)
+    invariant every part in parts { @shows_all_of(part, distance) }
+    decreases origin.last - next
+
+    prove @byte_at(next) is not none
+    part = origin.part_of(@tree.get(at) else never)
+    prove part.first == next and @shows_all_of(part, 0)
+    moved = part.moved_to(target.first + (part.first - origin.first))
+    prove @shows_all_of(moved, distance)
+    prove is_aligned(moved.first, moved.last, @page_size) by {
+      boundary_moves(part.first, origin.first, target.first, @page_size)
+      boundary_moves(part.last + 1, origin.first, target.first, @page_size)
+    }
+
+    proof one_more_tile(parts, moved, target.first, @page_size)
+    parts.push(moved)
+    if part.last == origin.last { return parts }
+    spec next = part.last + 1
+    at = @tree.after(at)
+  }
+}
+
+// Fills a free span with regions that cover it.
+fn RegionMap.fill_with(edit self, from: Cursor, span: Span, parts: [Region]) {
+  spec was = old self
+
+  proved require @tree.is_first_from(from, span.first) and @is_free(span.first, span.last + 1)
+  proved require tiles(parts, span.first, span.last + 1, @page_size)
+
+  claim every address: u64 {
+    if span.first <= address <= span.last {
+      any part in parts {
+        part.has(address) and @byte_at(address) == part.byte_at(address)
+      }
+    } else {
+      @byte_at(address) == was.byte_at(address)
+    }
+  }
+
+  var hole = from
+  for i, part in parts {
+    spec next = end_of(parts, i, span.first)
+
+    invariant @page_size == was.page_size and @guard_gap == was.guard_gap
+    invariant next > span.last or @tree.is_first_from(hole, next)
+    invariant every address: u64 {
+      if span.first <= address < next {
+        any done in parts {
+          done.has(address) and @byte_at(address) == done.byte_at(address)
+        }
+      } else {
+        @byte_at(address) == was.byte_at(address)
+      }
+    }
+
+    prove span.first <= part.first == next
+      and part.last <= span.last
+      and is_aligned(part.first, part.last, @page_size)
+    proof free_is_clear(self, part.first, part.last)
+    at = @fill(hole, part)
+    prove part.last == span.last or @byte_at(part.last + 1) is none
+    hole = @tree.after(at)
+  }
+}
+
+// Whether these are whole pages that lie end to end, from `start` up to `end`.
+spec fn tiles(parts: [Region], start: Int, end: Int, page_size: PageSize) -> Bool {
+  opaque
+  start <= end and end_of(parts, parts.size, start) == end and every i, part in parts {
+    start <= part.first == end_of(parts, i, start)
+      and part.last < end
+      and is_aligned(part.first, part.last, page_size)
+  }
+}
+
+// Where the first `count` parts end.
+spec fn end_of(parts: [Region], count: Int, start: Int) -> Int {
+  if 0 < count <= parts.size { parts[count - 1].last + 1 } else { start }
+}
+
+proof fn one_more_tile(parts: [Region], part: Region, start: Int, page_size: PageSize) {
+  require tiles(parts, start, part.first, page_size)
+    and is_aligned(part.first, part.last, page_size)
+
+  claim tiles(parts + [part], start, part.last + 1, page_size)
+}
+
 // Whether a cursor is at the region that has an address.
 spec fn RegionMap.is_at(self, at: Cursor, address: u64) -> Bool {
   @tree.is_at_region(at) and any region: Region {
@@ -158,8 +262,9 @@ spec fn RegionMap.is_at(self, at: Cursor, address: u64) -> Bool {
   }
 }
 
-spec fn RegionMap.shows_all_of(self, part: Region) -> Bool {
+// Whether the map shows each byte of `part`, at an address that's lower by `distance`.
+spec fn RegionMap.shows_all_of(self, part: Region, distance: Int) -> Bool {
   every address: u64 {
-    if part.has(address) { @byte_at(address) == part.byte_at(address) }
+    if part.has(address) { @byte_at(address - distance) == part.byte_at(address) }
   }
 }

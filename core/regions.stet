@@ -93,6 +93,12 @@ pub fn Region.moved_to(self, first: u64) -> Region {
     }
   }
 
+  claim every address: u64 {
+    if result.has(address) {
+      result.byte_at(address) == @byte_at(address - first + @first)
+    }
+  }
+
   Region { ..self, first, last: first + (@last - @first) }
 }
 

@@ -42,6 +42,19 @@ pub spec fn RegionMap.is_free(self, start: Int, end: Int) -> Bool {
   }
 }
 
+// Whether a range would be free once another had been unmapped.
+pub spec fn RegionMap.is_free_without(
+  self,
+  start: Int,
+  end: Int,
+  gone_start: Int,
+  gone_end: Int,
+) -> Bool {
+  every address: u64 {
+    if start <= address < end and not gone_start <= address < gone_end { @byte_at(address) is none }
+  }
+}
+
 pub spec fn RegionMap.is_mapped(self, start: Int, end: Int) -> Bool {
   every address: u64 {
     if start <= address < end { @byte_at(address) is not none }
@@ -173,6 +186,30 @@ proof fn no_boundary_in_page(map: RegionMap, page: u64, address: u64) {
   claim every region: Region {
     if map.has(region) {
       not page < region.first <= address and not page <= region.last < address
+    }
+  }
+}
+
+proof fn boundary_moves(address: Int, from: u64, to: u64, page_size: PageSize) {
+  require is_boundary(address, page_size)
+    and is_boundary(from, page_size)
+    and is_boundary(to, page_size)
+    and from <= address
+
+  claim is_boundary(address - from + to, page_size)
+
+  boundaries_add(from, address - from, page_size)
+  boundaries_add(to, address - from, page_size)
+}
+
+proof fn free_is_clear(map: RegionMap, first: u64, last: u64) {
+  require first <= last and map.is_free(first, last + 1)
+
+  claim map.tree.is_clear(first, last)
+
+  prove every region: Region {
+    if map.has(region) and first <= region.last {
+      map.byte_at(max(first, region.first)) is not none
     }
   }
 }
