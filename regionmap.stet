@@ -5,6 +5,10 @@
 
 pub module
 
+// An emulator passes on whatever addresses and sizes its guest chooses, so none may stop it.
+must not panic
+must terminate
+
 part core/terms, core/spans, core/editing
 
 import ./core/faults

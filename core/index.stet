@@ -41,10 +41,6 @@ fn Index.new() -> Index {
   Index { nodes, root }
 }
 
-fn Index.node(self, id: Id) -> edit Node { @nodes.items[id] }
-
-fn Index.entries(self, id: Id) -> edit Entries { @nodes.items[id].entries }
-
 // Finds the first key that's at least `key`.
 fn Index.seek(self, key: u64) -> Cursor {
   proved require @is_searchable()
@@ -59,13 +55,13 @@ fn Index.seek(self, key: u64) -> Cursor {
       if @are_peers(peer, id) and @node(peer).key < @node(id).key { @node(peer).key < key }
     }
 
-    branch = @entries(id)
+    branch = @nodes.items[id].entries
     slot = branch.slot_for(key)
     proof read_slot(branch, slot)
     id = branch.items[slot]
   }
 
-  slot = @entries(id).slot_for(key)
+  slot = @nodes.items[id].entries.slot_for(key)
   proof if @entries(id).size > 0 { read_slot(@entries(id), slot) }
   Cursor { node: id, slot }
 }
@@ -82,12 +78,12 @@ fn Index.end(self) -> Cursor {
       if @are_peers(peer, id) { @node(peer).key <= @highest }
     }
 
-    branch = @entries(id)
+    branch = @nodes.items[id].entries
     proof read_ends(branch)
     id = branch.items[branch.size - 1]
   }
 
-  Cursor { node: id, slot: @entries(id).size }
+  Cursor { node: id, slot: @nodes.items[id].entries.size }
 }
 
 fn Index.get(self, at: Cursor) -> Id? {
@@ -96,7 +92,7 @@ fn Index.get(self, at: Cursor) -> Id? {
   claim (result is none) == (@key_at(at) == 1 << 64)
   claim if result is some(item) { @has(u64(@key_at(at)), item) }
 
-  if at.slot < @entries(at.node).size { @item_at(at) } else { none }
+  if at.slot < @nodes.items[at.node].entries.size { @item_at(at) } else { none }
 }
 
 fn Index.item_at(self, at: Cursor) -> Id {
@@ -112,7 +108,7 @@ fn Index.item_at(self, at: Cursor) -> Id {
     read_leaf(self, at.node)
   }
 
-  @entries(at.node).items[at.slot]
+  @nodes.items[at.node].entries.items[at.slot]
 }
 
 fn Index.after(self, at: Cursor) -> Cursor {
@@ -140,8 +136,8 @@ fn Index.before(self, at: Cursor) -> Cursor? {
   proof read_leaf(self, at.node)
   proof if at.slot > 0 { read_slot(@entries(at.node), at.slot - 1) }
   if at.slot > 0 { return Cursor { ..at, slot: at.slot - 1 } }
-  previous = try @node(at.node).previous
-  Cursor { node: previous, slot: @entries(previous).size - 1 }
+  previous = try @nodes.items[at.node].previous
+  Cursor { node: previous, slot: @nodes.items[previous].entries.size - 1 }
 }
 
 // Takes a cursor that has run off its leaf to the start of the next one.
@@ -150,8 +146,8 @@ fn Index.settled(self, at: Cursor) -> Cursor {
 
   claim @owns(result)
 
-  if at.slot < @entries(at.node).size { return at }
-  Cursor { node: @node(at.node).next else return at, slot: 0 }
+  if at.slot < @nodes.items[at.node].entries.size { return at }
+  Cursor { node: @nodes.items[at.node].next else return at, slot: 0 }
 }
 
 fn Index.set_key(edit self, at: Cursor, key: u64) {
@@ -170,10 +166,14 @@ fn Index.set_key(edit self, at: Cursor, key: u64) {
     read_leaves(self)
   }
 
-  @entries(at.node).set_key(at.slot, key)
-  prove @is_linked()
+  @nodes.items[at.node].entries.set_key(at.slot, key)
+  proof {
+    leaf_change_keeps_links(old self, self, at.node)
+    leaf_change_keeps_others(old self, self, at.node)
+  }
+
   prove @is_edit_of(was, added: (key, was.entries(at.node).items[at.slot]), removed: old_key)
-  if at.slot == @entries(at.node).size - 1 { @report_highest(at.node) }
+  if at.slot == @nodes.items[at.node].entries.size - 1 { @report_highest(at.node) }
 }
 
 fn Index.insert(edit self, wanted: Cursor, key: u64, item: Id) -> Cursor {
@@ -183,7 +183,7 @@ fn Index.insert(edit self, wanted: Cursor, key: u64, item: Id) -> Cursor {
   claim @is_edit_of(old self, added: (key, item), removed: none)
 
   var at = wanted
-  if @entries(at.node).size == width {
+  if @nodes.items[at.node].entries.size == width {
     @make_room_above(at.node, @height)
     @split(at.node)
     at = @seek(key)
@@ -203,10 +203,14 @@ fn Index.put(edit self, at: Cursor, key: u64, item: Id) {
   claim @is_edit_of(old self, added: (key, item), removed: none)
 
   proof read_leaves(self)
-  @entries(at.node).insert(at.slot, key, item)
-  prove @is_linked()
+  @nodes.items[at.node].entries.insert(at.slot, key, item)
+  proof {
+    leaf_change_keeps_links(old self, self, at.node)
+    leaf_change_keeps_others(old self, self, at.node)
+  }
+
   prove @is_edit_of(old self, added: (key, item), removed: none)
-  if at.slot == @entries(at.node).size - 1 { @report_highest(at.node) }
+  if at.slot == @nodes.items[at.node].entries.size - 1 { @report_highest(at.node) }
 }
 
 fn Index.remove(edit self, at: Cursor) -> Cursor {
@@ -215,10 +219,10 @@ fn Index.remove(edit self, at: Cursor) -> Cursor {
   claim @is_valid() and @is_first_from(result, (old self).key_at(at))
   claim @is_edit_of(old self, added: none, removed: (old self).key_at(at))
 
-  key = @entries(at.node).keys[at.slot]
+  key = @nodes.items[at.node].entries.keys[at.slot]
   @take_out(at)
   proof read_leaf(self, at.node)
-  if @entries(at.node).size >= min_size or @height == 0 { return @settled(at) }
+  if @nodes.items[at.node].entries.size >= min_size or @height == 0 { return @settled(at) }
   @rebalance(at.node)
   @seek(key)
 }
@@ -238,11 +242,17 @@ fn Index.take_out(edit self, at: Cursor) {
     read_leaf(self, at.node)
   }
 
-  @entries(at.node).remove(at.slot)
+  prove @would_go_in(at.node, key)
+  @nodes.items[at.node].entries.remove(at.slot)
   proof read_ends(@entries(at.node))
-  prove @is_linked()
+  proof {
+    leaf_change_keeps_links(old self, self, at.node)
+    leaf_change_keeps_others(old self, self, at.node)
+  }
+
   prove @is_edit_of(old self, added: none, removed: key)
-  if at.slot > 0 and at.slot == @entries(at.node).size { @report_highest(at.node) }
+  prove @would_go_in(at.node, key)
+  if at.slot > 0 and at.slot == @nodes.items[at.node].entries.size { @report_highest(at.node) }
 }
 
 // Passes a leaf's highest key up to each ancestor that records it.
@@ -260,8 +270,22 @@ fn Index.report_highest(edit self, leaf: Id) {
     child = @report_to_parent(child) else return
   }
 
-  @highest = @entries(child).highest()
-  @node(child).key = proof_only(@highest)
+  @report_root()
+  proof keeps_entries(old self, self)
+}
+
+fn Index.report_root(edit self) {
+  proved require @is_linked() and @is_up_to_date_except(@root)
+
+  claim @is_searchable() and @has_the_nodes_of(old self)
+
+  prove every peer: Id {
+    if @are_peers(peer, @root) { peer == @root }
+  }
+
+  @highest = @nodes.items[@root].entries.highest()
+  @nodes.items[@root].key = proof_only(@highest)
+  proof keeps_neighbors(old self, self)
 }
 
 // Returns the parent if that changes its own highest key.
@@ -274,20 +298,20 @@ fn Index.report_to_parent(edit self, child: Id) -> Id? {
   claim @is_linked() and @is_up_to_date_except(result) and @has_the_nodes_of(was)
   claim result is none or result == was.node(child).parent
 
-  parent = @node(child).parent else never
-  slot = @entries(parent).slot_of(child)
-  key = @entries(child).highest()
+  parent = @nodes.items[child].parent else never
+  slot = @nodes.items[parent].entries.slot_of(child)
+  key = @nodes.items[child].entries.highest()
   proof {
     read_slot(@entries(parent), slot)
     stays_in_parent(self, child, parent)
   }
 
-  @entries(parent).set_key(slot, key)
-  @node(child).key = proof_only(key)
+  @nodes.items[parent].entries.set_key(slot, key)
+  @nodes.items[child].key = proof_only(key)
 
   prove @entries(parent).lowest() >= min(was.entries(parent).lowest(), key)
   prove @entries(parent).highest() <= max(was.entries(parent).highest(), key)
   prove @levels_are_ordered()
   proof keeps_neighbors(was, self)
-  if slot == @entries(parent).size - 1 { parent } else { none }
+  if slot == @nodes.items[parent].entries.size - 1 { parent } else { none }
 }

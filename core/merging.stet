@@ -15,11 +15,11 @@ fn Index.rebalance(edit self, leaf: Id) {
     invariant @height == old @height and @is_node(small) and @node(small).level == level
     invariant @root_forks() or small == @root
 
-    if @entries(small).size >= min_size { break }
+    if @nodes.items[small].entries.size >= min_size { break }
     small = @refill(small)
   }
 
-  if @entries(@root).size == 1 { @remove_root() }
+  if @nodes.items[@root].entries.size == 1 { @remove_root() }
 }
 
 // Merges a node that's too small with a sibling, or evens them out if they'd fill a node. Returns
@@ -32,15 +32,16 @@ fn Index.refill(edit self, small: Id) -> Id {
   claim @height == old @height and (@root_forks() or result == @root)
   claim @is_node(result) and @node(result).level == (old self).node(small).level + 1
 
-  parent = @node(small).parent else never
-  slot = max(@entries(parent).slot_of(small) - 1, 0)
+  parent = @nodes.items[small].parent else never
+  siblings = @nodes.items[parent].entries
+  slot = max(siblings.slot_of(small) - 1, 0)
   proof {
     read_child(self, parent, slot)
     read_child(self, parent, slot + 1)
   }
 
-  (left, right) = (@entries(parent).items[slot], @entries(parent).items[slot + 1])
-  if @entries(left).size + @entries(right).size < width {
+  (left, right) = (siblings.items[slot], siblings.items[slot + 1])
+  if @nodes.items[left].entries.size + @nodes.items[right].entries.size < width {
     @merge(left, right, parent, slot)
   } else {
     @even_out(left, right, parent, slot)
@@ -63,13 +64,13 @@ fn Index.even_out(edit self, left: Id, right: Id, parent: Id, slot: Int) {
     read_slot(@entries(parent), slot)
   }
 
-  @share(left, right, (@entries(left).size + @entries(right).size) / 2)
+  @share(left, right, (@nodes.items[left].entries.size + @nodes.items[right].entries.size) / 2)
   spec shared = self
   proof keep_their_bounds(@entries(left), @entries(right), was.entries(left), was.entries(right))
   prove identical(@entries(parent), was.entries(parent))
 
-  @entries(parent).set_key(slot, @entries(left).highest())
-  @node(left).key = proof_only(@entries(left).highest())
+  @nodes.items[parent].entries.set_key(slot, @nodes.items[left].entries.highest())
+  @nodes.items[left].key = proof_only(@nodes.items[left].entries.highest())
 
   prove identical(@entries(left), shared.entries(left))
     and identical(@entries(right), shared.entries(right))
@@ -93,17 +94,25 @@ fn Index.merge(edit self, left: Id, right: Id, parent: Id, slot: Int) {
     read_slot(@entries(parent), slot + 1)
   }
 
-  @share(left, right, @entries(left).size + @entries(right).size)
+  prove every key: u64 {
+    every id: Id {
+      if @entries(parent).has(key, id) {
+        (id == left) == (key == @node(left).key) and (id == right) == (key == @node(right).key)
+      }
+    }
+  }
+
+  @share(left, right, @nodes.items[left].entries.size + @nodes.items[right].entries.size)
   spec shared = self
   proof keep_their_bounds(@entries(left), @entries(right), was.entries(left), was.entries(right))
   prove identical(@entries(parent), was.entries(parent))
 
-  @entries(parent).remove(slot + 1)
-  @entries(parent).set_key(slot, @entries(left).highest())
-  @node(left).key = proof_only(@entries(left).highest())
-  next = @node(right).next
-  @node(left).next = next
-  if next is some(id) { @node(id).previous = left }
+  @nodes.items[parent].entries.remove(slot + 1)
+  @nodes.items[parent].entries.set_key(slot, @nodes.items[left].entries.highest())
+  @nodes.items[left].key = proof_only(@nodes.items[left].entries.highest())
+  next = @nodes.items[right].next
+  @nodes.items[left].next = next
+  if next is some(id) { @nodes.items[id].previous = left }
   @nodes.release(right)
 
   prove identical(@entries(left), shared.entries(left))
@@ -125,8 +134,8 @@ fn Index.remove_root(edit self) {
   }
 
   @nodes.release(@root)
-  @root = @entries(@root).items[0]
-  @node(@root).parent = none
+  @root = @nodes.items[@root].entries.items[0]
+  @nodes.items[@root].parent = none
   @height -= 1
 }
 

@@ -34,7 +34,7 @@ fn Index.share(edit self, left: Id, right: Id, left_size: Int) {
     entries.share(edit a.entries, edit b.entries, left_size)
   })
 
-  if @node(left).is_leaf { return }
+  if @nodes.items[left].is_leaf { return }
   @adopt(left)
   @adopt(right)
 }
@@ -62,7 +62,7 @@ fn Index.adopt(edit self, parent: Id) {
     }
   }
 
-  children = @entries(parent)
+  children = @nodes.items[parent].entries
   for slot in 0..Int(children.size) {
     invariant @has_the_levels_of(was)
     invariant every i in 0..slot {
@@ -77,7 +77,7 @@ fn Index.adopt(edit self, parent: Id) {
     }
 
     proof read_slot(children, slot)
-    @node(children.items[slot]).parent = parent
+    @nodes.items[children.items[slot]].parent = parent
   }
 }
 

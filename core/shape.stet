@@ -19,6 +19,20 @@ spec fn Index.is_linked(self) -> Bool {
     and @neighbors_are_nearest()
 }
 
+// Code indexes the nodes itself. If it went through a function that returns `edit Node`, a program
+// that imports this package couldn't prove that function's guard.
+spec fn Index.node(self, id: Id) -> Node {
+  require id < @nodes.items.size
+
+  @nodes.items[id]
+}
+
+spec fn Index.entries(self, id: Id) -> Entries {
+  require id < @nodes.items.size
+
+  @nodes.items[id].entries
+}
+
 spec fn Index.is_node(self, id: Id) -> Bool { @nodes.has(id) }
 
 spec fn Index.is_leaf(self, id: Id) -> Bool { @is_node(id) and @node(id).level == 0 }
@@ -253,7 +267,15 @@ proof fn stays_in_parent(index: Index, child: Id, parent: Id) {
       }
     }
   } by {
-    read_ends(index.entries(peer))
+    entries = index.entries(peer)
+    read_ends(entries)
+    (first, last) = (entries.items[0], entries.items[entries.size - 1])
+    prove index.are_peers(first, child)
+      and first != child
+      and index.node(first).key == entries.lowest()
+    prove index.are_peers(last, child)
+      and last != child
+      and index.node(last).key == entries.highest()
   }
 }
 
@@ -313,4 +335,87 @@ proof fn have_each_other(was: Index, now: Index) {
 
 proof fn leaf_has(index: Index, leaf: Id, key: u64, item: Id) {
   claim if index.is_leaf(leaf) and index.entries(leaf).has(key, item) { index.has(key, item) }
+}
+
+// Whether the two differ only in the entries of one leaf.
+spec fn Index.differs_only_in(self, leaf: Id, was: Index) -> Bool {
+  was.is_leaf(leaf) and @has_the_levels_of(was) and every id: Id {
+    if @is_node(id) and was.is_node(id) {
+      @node(id).parent == was.node(id).parent
+        and (id == leaf or identical(@entries(id), was.entries(id)))
+    }
+  }
+}
+
+// A leaf may hold any keys that lie between its neighbors'.
+proof fn leaf_change_keeps_links(was: Index, now: Index, leaf: Id) {
+  require was.is_searchable() and now.differs_only_in(leaf, was)
+  require was.height == 0
+    or (now.entries(leaf).size > 0
+      and was.would_go_in(leaf, now.entries(leaf).lowest())
+      and was.would_go_in(leaf, now.entries(leaf).highest()))
+
+  claim now.is_linked()
+
+  if was.height > 0 {
+    clears_peers(was, leaf, now.entries(leaf).lowest())
+    clears_peers(was, leaf, now.entries(leaf).highest())
+  }
+
+  prove now.levels_are_ordered()
+  keeps_neighbors(was, now)
+}
+
+proof fn clears_peers(index: Index, leaf: Id, key: u64) {
+  require index.is_searchable() and index.would_go_in(leaf, key)
+
+  claim every peer: Id {
+    if index.is_leaf(peer) and index.node(peer).key < index.node(leaf).key {
+      index.node(peer).key < key
+    }
+  }
+
+  claim every peer: Id {
+    if index.is_leaf(peer) and index.node(peer).key > index.node(leaf).key {
+      key < index.entries(peer).lowest()
+    }
+  }
+}
+
+proof fn leaf_change_keeps_others(was: Index, now: Index, leaf: Id) {
+  require was.levels_are_ordered() and now.differs_only_in(leaf, was)
+
+  spec before = was.entries(leaf)
+
+  claim every key: u64 {
+    every item: Id {
+      if now.has(key, item) and not now.entries(leaf).has(key, item) {
+        was.has(key, item) and not before.lowest() <= key <= before.highest()
+      }
+    }
+  }
+
+  claim every key: u64 {
+    every item: Id {
+      if was.has(key, item) and not before.has(key, item) { now.has(key, item) }
+    }
+  }
+
+  claim every key: u64 {
+    every item: Id {
+      if now.entries(leaf).has(key, item) { now.has(key, item) }
+    }
+  }
+
+  claim every key: u64 {
+    every item: Id {
+      if before.has(key, item) { was.has(key, item) }
+    }
+  }
+}
+
+proof fn keeps_entries(was: Index, now: Index) {
+  require now.has_the_nodes_of(was)
+
+  claim now.has_the_same_as(was)
 }

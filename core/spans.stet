@@ -6,6 +6,8 @@ part of regionmap
 type Span { first: u64, last: u64 } where first <= last
 
 fn Span.part_of(self, region: Region) -> Region {
+  require region.first <= @last and @first <= region.last
+
   region.part(max(region.first, @first), min(region.last, @last))
 }
 

@@ -15,8 +15,8 @@ fn Index.make_room_above(edit self, child: Id, levels_above: Height) {
   claim @root_forks() or @node(child).parent == @root
 
   if levels_above == 0 { return @add_root() }
-  parent = @node(child).parent else never
-  if @entries(parent).size < width { return }
+  parent = @nodes.items[child].parent else never
+  if @nodes.items[parent].entries.size < width { return }
   @make_room_above(parent, levels_above - 1)
   @split(parent)
 }
@@ -40,14 +40,14 @@ fn Index.split(edit self, left: Id) {
     }
   }
 
-  parent = @node(left).parent else never
-  slot = @entries(parent).slot_of(left)
+  parent = @nodes.items[left].parent else never
+  slot = @nodes.items[parent].entries.slot_of(left)
   proof {
     read_slot(@entries(parent), slot)
     read_child(self, parent, slot)
   }
 
-  right = @nodes.add(Node { ..@node(left), entries: Entries.new(), previous: left })
+  right = @nodes.add(Node { ..@nodes.items[left], entries: Entries.new(), previous: left })
   @share(left, right, width / 2)
   spec shared = self
   proof {
@@ -61,11 +61,11 @@ fn Index.split(edit self, left: Id) {
   prove identical(@entries(parent), was.entries(parent))
   prove slot == 0 or @entries(parent).keys[slot - 1] < @entries(left).lowest()
 
-  @entries(parent).set_key(slot, @entries(left).highest())
-  @entries(parent).insert(slot + 1, @entries(right).highest(), right)
-  @node(left).key = proof_only(@entries(left).highest())
-  if @node(left).next is some(next) { @node(next).previous = right }
-  @node(left).next = right
+  @nodes.items[parent].entries.set_key(slot, @nodes.items[left].entries.highest())
+  @nodes.items[parent].entries.insert(slot + 1, @nodes.items[right].entries.highest(), right)
+  @nodes.items[left].key = proof_only(@nodes.items[left].entries.highest())
+  if @nodes.items[left].next is some(next) { @nodes.items[next].previous = right }
+  @nodes.items[left].next = right
 
   spec pair = Pair { left, right, parent }
   prove identical(@entries(left), shared.entries(left))
@@ -95,8 +95,8 @@ fn Index.add_root(edit self) {
   child = @root
   @root =
     @nodes.add(Node { is_leaf: false, level: proof_only(@height + 1), key: proof_only(@highest) })
-  @entries(@root).insert(0, @highest, child)
-  @node(child).parent = @root
+  @nodes.items[@root].entries.insert(0, @highest, child)
+  @nodes.items[child].parent = @root
   @height += 1
 }
 

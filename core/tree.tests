@@ -15,11 +15,11 @@ fn Tree.add(edit self, region: Region) {
 // Checks the tree's shape, that it has just these regions, and that each way of finding them works.
 fn Tree.expect_holds(self, regions: [Region]) {
   var level: List<Id> = [@index.root], node_count = 0
-  expect @index.node(@index.root).parent is none
+  expect @index.nodes.items[@index.root].parent is none
   for depth in 0..=@index.height {
     var below = List<Id>()
     for i, id in level {
-      node = @index.node(id)
+      node = @index.nodes.items[id]
       expect node.is_leaf == (depth == @index.height)
       expect node.entries.size >= if depth > 0 { width / 4 } else if node.is_leaf { 0 } else { 2 }
       expect node.previous == level.get(i - 1) and node.next == level.get(i + 1)
@@ -28,8 +28,8 @@ fn Tree.expect_holds(self, regions: [Region]) {
         if node.is_leaf {
           expect node.entries.keys[slot] == @regions.items[item].last
         } else {
-          expect node.entries.keys[slot] == @index.node(item).entries.highest()
-            and @index.node(item).parent == id
+          expect node.entries.keys[slot] == @index.nodes.items[item].entries.highest()
+            and @index.nodes.items[item].parent == id
         }
 
         below.push(item)
