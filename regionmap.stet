@@ -278,15 +278,19 @@ pub fn RegionMap.protect(edit self, start: u64, size: u64, permissions: Permissi
   span = @pages(start, size)
   var at = @tree.seek(start)
   @check_mapped(at, span)
-  spec var done = i128(start)
-  while @tree.get(at) is some(region) and region.first <= span.last {
+  var rest = span
+  loop {
     invariant @page_size == was.page_size and @guard_gap == was.guard_gap
-    invariant start <= done and @tree.is_first_from(at, done)
-    invariant @is_protected(was, start, min(done, end), permissions)
-    decreases (1 << 64) - done
+    invariant start <= rest.first and rest.last == span.last and is_boundary(rest.first, @page_size)
+    invariant @tree.is_first_from(at, rest.first)
+      and @is_protected(was, start, rest.first, permissions)
+    decreases rest.last - rest.first
 
-    at = @protect_part(at, span.part_of(region), permissions)
-    spec done = @tree.key_at(at) + 1
+    prove @byte_at(rest.first) is not none
+    at = @protect_part(at, rest.part_of(@tree.get(at) else never), permissions)
+    joined = @tree.get(at) else never
+    prove @is_protected(was, start, min(joined.last + 1, end), permissions)
+    rest = rest.above(joined.last) else return
     at = @tree.after(at)
   }
 }

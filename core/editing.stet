@@ -14,15 +14,16 @@ fn RegionMap.clear(edit self, from: Cursor, span: Span) -> Cursor {
       == if span.first <= address <= span.last { none } else { (old self).byte_at(address) }
   }
 
-  var at = from
+  var at = from, rest = span
   while @tree.get(at) is some(region) and region.first <= span.last {
     invariant @tree.is_first_from(at, span.first)
+    invariant rest.first <= @tree.key_at(at) and rest.last == span.last
     invariant has_whole_pages(@tree, @page_size) and is_fully_joined(@tree)
     invariant every address: u64 {
       span.first <= address <= span.last or @byte_at(address) == (old self).byte_at(address)
     }
 
-    decreases (1 << 64) - @tree.key_at(at)
+    decreases rest.last - rest.first
 
     spec was = @tree
     if region.last > span.last {
@@ -49,6 +50,9 @@ fn RegionMap.clear(edit self, from: Cursor, span: Span) -> Cursor {
     } else {
       at = @tree.remove(at)
     }
+
+    prove @tree.is_clear(span.first, region.last)
+    rest = rest.above(region.last) else break
   }
 
   at
@@ -99,10 +103,23 @@ fn RegionMap.protect_part(edit self, at: Cursor, part: Region, permissions: Perm
   prove @byte_at(part.last) == part.byte_at(part.last)
   if part.permissions == permissions { return at }
   hole = @clear(at, Span { first: part.first, last: part.last })
-  changed = part.protected(permissions)
+  changed = with_permissions(part, permissions)
   whole = @fill(hole, changed)
   prove @byte_at(part.last) == changed.byte_at(part.last)
   whole
+}
+
+fn with_permissions(region: Region, permissions: Permissions) -> Region {
+  claim result.first == region.first
+    and result.last == region.last
+    and result.permissions == permissions
+  claim every address: u64 {
+    if region.byte_at(address) is some(byte) {
+      result.byte_at(address) == Byte { ..byte, permissions }
+    }
+  }
+
+  Region { ..region, permissions }
 }
 
 // Continues the region that ends just below a span, to the end of that span.
@@ -163,14 +180,15 @@ fn RegionMap.moved_parts(self, from: Cursor, origin: Span, target: Span) -> List
   claim tiles(result, target.first, target.last + 1, @page_size)
   claim every part in result { @shows_all_of(part, distance) }
 
-  var parts = List<Region>(), at = from
-  spec var next = origin.first
+  var parts = List<Region>(), at = from, rest = origin
   loop {
-    invariant origin.first <= next <= origin.last and @tree.is_first_from(at, next)
+    spec next = rest.first
+
+    invariant origin.first <= next and rest.last == origin.last and @tree.is_first_from(at, next)
     invariant next == origin.first or any lower: Region { @has(lower) and lower.last + 1 == next }
     invariant tiles(parts, target.first, next + distance, @page_size)
     invariant every part in parts { @shows_all_of(part, distance) }
-    decreases origin.last - next
+    decreases rest.last - rest.first
 
     prove @byte_at(next) is not none
     part = origin.part_of(@tree.get(at) else never)
@@ -184,8 +202,7 @@ fn RegionMap.moved_parts(self, from: Cursor, origin: Span, target: Span) -> List
 
     proof one_more_tile(parts, moved, target.first, @page_size)
     parts.push(moved)
-    if part.last == origin.last { return parts }
-    spec next = part.last + 1
+    rest = rest.above(part.last) else return parts
     at = @tree.after(at)
   }
 }

@@ -311,6 +311,11 @@ fn Index.report_to_parent(edit self, child: Id) -> Id? {
 
   prove @entries(parent).lowest() >= min(was.entries(parent).lowest(), key)
   prove @entries(parent).highest() <= max(was.entries(parent).highest(), key)
+  prove @has_the_nodes_of(was)
+  prove @is_up_to_date_except(parent)
+  prove @is_layered()
+  prove @parents_have_children()
+  prove @children_know_parents()
   prove @levels_are_ordered()
   proof keeps_neighbors(was, self)
   if slot == @nodes.items[parent].entries.size - 1 { parent } else { none }

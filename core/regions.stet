@@ -73,15 +73,6 @@ pub fn Region.part(self, first: u64, last: u64) -> Region {
   Region { first, last, permissions: @permissions, source: @source_at(first) }
 }
 
-pub fn Region.protected(self, permissions: Permissions) -> Region {
-  claim result.first == @first and result.last == @last and result.permissions == permissions
-  claim every address: u64 {
-    if @byte_at(address) is some(byte) { result.byte_at(address) == Byte { ..byte, permissions } }
-  }
-
-  Region { ..self, permissions }
-}
-
 pub fn Region.moved_to(self, first: u64) -> Region {
   require @last - @first <= last_address - first
 

@@ -367,7 +367,8 @@ proof fn leaf_change_keeps_links(was: Index, now: Index, leaf: Id) {
 }
 
 proof fn clears_peers(index: Index, leaf: Id, key: u64) {
-  require index.is_searchable() and index.would_go_in(leaf, key)
+  require index.is_layered() and index.levels_are_ordered() and index.is_up_to_date_except(none)
+  require index.neighbors_agree() and index.neighbors_are_nearest() and index.would_go_in(leaf, key)
 
   claim every peer: Id {
     if index.is_leaf(peer) and index.node(peer).key < index.node(leaf).key {
@@ -380,6 +381,8 @@ proof fn clears_peers(index: Index, leaf: Id, key: u64) {
       key < index.entries(peer).lowest()
     }
   }
+
+  if index.node(leaf).next is some(next) { read_ends(index.entries(next)) }
 }
 
 proof fn leaf_change_keeps_others(was: Index, now: Index, leaf: Id) {

@@ -11,6 +11,14 @@ fn Span.part_of(self, region: Region) -> Region {
   region.part(max(region.first, @first), min(region.last, @last))
 }
 
+// What's left of this span above an address. Loops step through a span with this, which shows that
+// they end without the tree's claims. Otherwise every importer would have to prove those again.
+fn Span.above(self, address: u64) -> Span? {
+  require address >= @first
+
+  if address < @last { Span { first: address + 1, last: @last } } else { none }
+}
+
 // What's left of this span without another of the same size, which can only cover one end of it.
 fn Span.outside(self, other: Span) -> Span? {
   require @last - @first == other.last - other.first
@@ -85,7 +93,7 @@ fn RegionMap.check_mapped(self, from: Cursor, span: Span) fails Error {
   }
 
   var at = from, needed = span.first
-  while @tree.get(at) is some(region) and region.first <= needed {
+  while @tree.get(at) is some(region) and region.has(needed) {
     invariant span.first <= needed <= span.last and @tree.is_first_from(at, needed)
     invariant @is_mapped(span.first, needed)
     decreases span.last - needed

@@ -79,9 +79,7 @@ fn Index.split(edit self, left: Id) {
     }
   }
 
-  prove every id: Id {
-    if was.are_peers(id, left) and id != left { not overlap(was.entries(id), was.entries(left)) }
-  }
+  proof peers_are_apart(was, left)
 }
 
 fn Index.add_root(edit self) {
@@ -119,6 +117,16 @@ spec fn Index.keeps_levels_below(self, level: Int, was: Index) -> Bool {
 
 spec fn overlap(a: Entries, b: Entries) -> Bool {
   a.lowest() <= b.highest() and b.lowest() <= a.highest()
+}
+
+proof fn peers_are_apart(index: Index, id: Id) {
+  require index.levels_are_ordered()
+
+  claim every peer: Id {
+    if index.are_peers(peer, id) and peer != id {
+      not overlap(index.entries(peer), index.entries(id))
+    }
+  }
 }
 
 // After a leaf is split, a search that led to it leads to one of its halves.

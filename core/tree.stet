@@ -89,6 +89,10 @@ pub fn Tree.set(edit self, at: Cursor, region: Region) {
 
   id = @index.item_at(at)
   @members = proof_only(@members.without(@regions.items[id]).with_key(region))
+  prove every other: Region {
+    is_member(@members, other) == (other == region or ((old self).has(other) and other.last != key))
+  }
+
   @regions.items[id] = region
   @index.set_key(at, region.last)
 }
