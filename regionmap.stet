@@ -13,7 +13,7 @@ part core/terms, core/spans, core/editing
 
 import ./core/faults
 import ./core/regions as core { is_further, last_address, should_join }
-import ./core/tree { Cursor, Tree, finds_a_region }
+import ./tree { Cursor, Tree, finds_a_region }
 
 pub type Access = core.Access
 pub type Permissions = core.Permissions

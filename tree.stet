@@ -3,43 +3,46 @@
 // With that key, one descent finds the region that has an address, or else the one above the hole,
 // which is the only one that could grow down to it. Changes are made at a Cursor, so a caller that
 // works on a region and its neighbors descends only once.
+//
+// Its names are `internal`, here and in the modules under it. If a function with a `proved require`
+// were `pub`, every program that imports the package would have to prove the whole tree again.
 
-part index, shape, splitting, merging, regrouping, balance
+part tree/index, tree/splitting, tree/merging, tree/regrouping, tree/shape, tree/balance
 
 import ./arena { Arena, Id }
 import ./entries { Entries, have_the_same, keep_their_bounds, read_ends, read_slot, width }
-import ./regions { Region }
+import ./core/regions { Region }
 
-pub type Tree { index: Index, regions: Arena<Region>, members: ProofOnly<SpecSet<Region>> }
+internal type Tree { index: Index, regions: Arena<Region>, members: ProofOnly<SpecSet<Region>> }
   claim is_well_shaped(@index) and leads_to(@index, @regions, @members)
   claim @regions.is_sound() and @regions.in_use() == @members.size()
   claim are_apart(@members)
 
 // The position of a region, or the end, which is just past the last slot of the last leaf.
 // Inserting or removing a region spoils every cursor but the one that the call returns.
-pub type Cursor { node: Id, slot: Int }
+internal type Cursor { node: Id, slot: Int }
 
-pub fn Tree.new() -> Tree {
+internal fn Tree.new() -> Tree {
   claim every region: Region { not result.has(region) }
 
   Tree { index: Index.new(), regions: Arena.new(), members: proof_only(SpecSet<Region>()) }
 }
 
-pub fn Tree.size(self) -> Int {
+internal fn Tree.size(self) -> Int {
   claim result == @all().size()
 
   @regions.in_use()
 }
 
 // Finds the first region that ends at or above an address.
-pub fn Tree.seek(self, address: u64) -> Cursor {
+internal fn Tree.seek(self, address: u64) -> Cursor {
   claim @is_first_from(result, address)
 
   @index.seek(address)
 }
 
 // Returns none at the end.
-pub fn Tree.get(self, at: Cursor) -> Region? {
+internal fn Tree.get(self, at: Cursor) -> Region? {
   proved require @owns(at)
 
   claim if result is some(region) {
@@ -51,7 +54,7 @@ pub fn Tree.get(self, at: Cursor) -> Region? {
   @regions.items[try @index.get(at)]
 }
 
-pub fn Tree.after(self, at: Cursor) -> Cursor {
+internal fn Tree.after(self, at: Cursor) -> Cursor {
   proved require @is_at_region(at)
 
   claim @is_first_from(result, @key_at(at) + 1)
@@ -59,7 +62,7 @@ pub fn Tree.after(self, at: Cursor) -> Cursor {
   @index.after(at)
 }
 
-pub fn Tree.before(self, at: Cursor) -> Cursor? {
+internal fn Tree.before(self, at: Cursor) -> Cursor? {
   proved require @owns(at)
 
   claim if result is some(below) {
@@ -72,7 +75,7 @@ pub fn Tree.before(self, at: Cursor) -> Cursor? {
 }
 
 // Replaces a region by one that lies between the same neighbors.
-pub fn Tree.set(edit self, at: Cursor, region: Region) {
+internal fn Tree.set(edit self, at: Cursor, region: Region) {
   spec key = (old self).key_at(at)
 
   proved require @is_at_region(at)
@@ -98,7 +101,7 @@ pub fn Tree.set(edit self, at: Cursor, region: Region) {
 }
 
 // Adds a region that lies in the hole just before the cursor, and returns its position.
-pub fn Tree.insert(edit self, at: Cursor, region: Region) -> Cursor {
+internal fn Tree.insert(edit self, at: Cursor, region: Region) -> Cursor {
   proved require @is_first_from(at, region.first) and @is_clear(region.first, region.last)
 
   claim @owns(result) and @key_at(result) == region.last
@@ -119,7 +122,7 @@ pub fn Tree.insert(edit self, at: Cursor, region: Region) -> Cursor {
 }
 
 // Removes a region, and returns the position of the one after it.
-pub fn Tree.remove(edit self, at: Cursor) -> Cursor {
+internal fn Tree.remove(edit self, at: Cursor) -> Cursor {
   spec key = (old self).key_at(at)
 
   proved require @is_at_region(at)
@@ -146,17 +149,17 @@ pub fn Tree.remove(edit self, at: Cursor) -> Cursor {
 
 // To its callers' proofs, a tree is a set of regions, and a cursor stands for a last address.
 
-pub spec fn Tree.all(self) -> SpecSet<Region> { @members }
+internal spec fn Tree.all(self) -> SpecSet<Region> { @members }
 
-pub spec fn Tree.has(self, region: Region) -> Bool { is_member(@members, region) }
+internal spec fn Tree.has(self, region: Region) -> Bool { is_member(@members, region) }
 
-pub spec fn Tree.owns(self, at: Cursor) -> Bool {
+internal spec fn Tree.owns(self, at: Cursor) -> Bool {
   opaque
   @index.owns(at)
 }
 
 // At the end, this is 2^64.
-pub spec fn Tree.key_at(self, at: Cursor) -> Int {
+internal spec fn Tree.key_at(self, at: Cursor) -> Int {
   opaque
 
   claim 0 <= result <= 1 << 64
@@ -164,20 +167,20 @@ pub spec fn Tree.key_at(self, at: Cursor) -> Int {
   @index.key_at(at)
 }
 
-pub spec fn Tree.is_at_region(self, at: Cursor) -> Bool { @owns(at) and @key_at(at) < 1 << 64 }
+internal spec fn Tree.is_at_region(self, at: Cursor) -> Bool { @owns(at) and @key_at(at) < 1 << 64 }
 
-pub spec fn Tree.none_end_in(self, start: Int, end: Int) -> Bool {
+internal spec fn Tree.none_end_in(self, start: Int, end: Int) -> Bool {
   every region: Region {
     if @has(region) { region.last < start or region.last >= end }
   }
 }
 
 // Whether this is the cursor that `seek` returns for an address.
-pub spec fn Tree.is_first_from(self, at: Cursor, address: Int) -> Bool {
+internal spec fn Tree.is_first_from(self, at: Cursor, address: Int) -> Bool {
   @owns(at) and address <= @key_at(at) and @none_end_in(address, @key_at(at))
 }
 
-pub spec fn Tree.is_clear(self, first: Int, last: Int) -> Bool {
+internal spec fn Tree.is_clear(self, first: Int, last: Int) -> Bool {
   every region: Region {
     if @has(region) { region.last < first or last < region.first }
   }
@@ -228,7 +231,7 @@ proof fn finds_the_same(tree: Tree, at: Cursor, address: Int) {
   read_leaves(tree.index)
 }
 
-pub proof fn finds_a_region(tree: Tree, at: Cursor) {
+internal proof fn finds_a_region(tree: Tree, at: Cursor) {
   claim if tree.is_at_region(at) {
     any region: Region { tree.has(region) and region.last == tree.key_at(at) }
   }

@@ -1,17 +1,17 @@
 // Values that are named by a small number, which is reused once its value has been released.
 
 // It's as wide as a list's size, so memory runs out before the ids do.
-pub type Id = Size
+internal type Id = Size
 
-pub type Arena<T: Plain> { pub items: List<T> = [], vacant: List<Id> = [] }
+internal type Arena<T: Plain> { internal items: List<T> = [], vacant: List<Id> = [] }
 
-pub fn Arena.new() -> Arena<T> {
+internal fn Arena.new() -> Arena<T> {
   claim result.is_sound() and result.in_use() == 0 and result.items.size == 0
 
   Arena {}
 }
 
-pub fn Arena.add(edit self, take item: T) -> Id {
+internal fn Arena.add(edit self, take item: T) -> Id {
   proved require @is_sound()
 
   claim @is_sound() and @in_use() == (old self).in_use() + 1
@@ -30,7 +30,7 @@ pub fn Arena.add(edit self, take item: T) -> Id {
   @items.size - 1
 }
 
-pub fn Arena.release(edit self, released: Id) {
+internal fn Arena.release(edit self, released: Id) {
   proved require @is_sound() and @has(released)
 
   claim @is_sound() and @in_use() == (old self).in_use() - 1 and identical(@items, old @items)
@@ -39,12 +39,12 @@ pub fn Arena.release(edit self, released: Id) {
   @vacant.push(released)
 }
 
-pub fn Arena.in_use(self) -> Int { @items.size - @vacant.size }
+internal fn Arena.in_use(self) -> Int { @items.size - @vacant.size }
 
 // Whether an id is in use.
-pub spec fn Arena.has(self, id: Id) -> Bool { id < @items.size and not is_among(@vacant, id) }
+internal spec fn Arena.has(self, id: Id) -> Bool { id < @items.size and not is_among(@vacant, id) }
 
-pub spec fn Arena.is_sound(self) -> Bool { are_distinct_ids(@vacant, @items.size) }
+internal spec fn Arena.is_sound(self) -> Bool { are_distinct_ids(@vacant, @items.size) }
 
 spec fn is_among(ids: [Id], id: Id) -> Bool {
   opaque

@@ -1,16 +1,16 @@
 // What one node of the tree holds: up to 16 items, in the order of their keys.
 
 import ./arena { Id }
-import ./regions { last_address }
+import ./core/regions { last_address }
 
 // Entries.slot_for is written for this width.
-pub const width = 16
+internal const width = 16
 
 // Unused keys are last_address, so that a search needn't read the size.
-pub type Entries {
-  pub readonly keys: [u64; width] = [last_address; width],
-  pub readonly items: [Id; width] = [0; width],
-  pub readonly size: u8 = 0,
+internal type Entries {
+  internal readonly keys: [u64; width] = [last_address; width],
+  internal readonly items: [Id; width] = [0; width],
+  internal readonly size: u8 = 0,
 }
   claim @size <= width and is_in_order(@keys, @size)
 
@@ -26,7 +26,7 @@ spec fn is_in_order(keys: [u64; width], size: Int) -> Bool {
 }
 
 // The tree's proofs see a node as a set of these pairs, and don't follow them from slot to slot.
-pub spec fn Entries.has(self, key: u64, item: Id) -> Bool {
+internal spec fn Entries.has(self, key: u64, item: Id) -> Bool {
   opaque
 
   claim if result { @size > 0 and @lowest() <= key <= @highest() }
@@ -34,20 +34,20 @@ pub spec fn Entries.has(self, key: u64, item: Id) -> Bool {
   any slot in 0..Int(@size) { @keys[slot] == key and @items[slot] == item }
 }
 
-pub spec fn Entries.lowest(self) -> u64 { @keys[0] }
+internal spec fn Entries.lowest(self) -> u64 { @keys[0] }
 
-pub fn Entries.highest(self) -> u64 {
+internal fn Entries.highest(self) -> u64 {
   if @size == 0 { 0 } else { @keys[@size - 1] }
 }
 
-pub fn Entries.new() -> Entries {
+internal fn Entries.new() -> Entries {
   claim result.size == 0
 
   Entries {}
 }
 
 // Whether just the keys before this slot are below `key`.
-pub spec fn Entries.divides_at(self, slot: Int, key: Int) -> Bool {
+internal spec fn Entries.divides_at(self, slot: Int, key: Int) -> Bool {
   0 <= slot <= @size
     and (slot == 0 or @keys[slot - 1] < key)
     and (slot == @size or key <= @keys[slot])
@@ -55,7 +55,7 @@ pub spec fn Entries.divides_at(self, slot: Int, key: Int) -> Bool {
 
 // The first slot whose key is at least `key`, given that there is one. It picks one of four groups
 // and then one of four slots, without a branch, since a fault's address is hard to predict.
-pub inline fn Entries.slot_for(self, key: u64) -> Int {
+internal inline fn Entries.slot_for(self, key: u64) -> Int {
   claim 0 <= result < width
   claim if @size == 0 or key <= @highest() { @divides_at(result, key) }
 
@@ -63,7 +63,7 @@ pub inline fn Entries.slot_for(self, key: u64) -> Int {
   group + Int(@keys[group] < key) + Int(@keys[group + 1] < key) + Int(@keys[group + 2] < key)
 }
 
-pub fn Entries.slot_of(self, item: Id) -> Int {
+internal fn Entries.slot_of(self, item: Id) -> Int {
   proved require any key: u64 { @has(key, item) }
 
   claim 0 <= result < @size and @items[result] == item and @has(@keys[result], item)
@@ -71,7 +71,7 @@ pub fn Entries.slot_of(self, item: Id) -> Int {
   @items[..@size].find(item) else never
 }
 
-pub fn Entries.set_key(edit self, slot: Int, key: u64) {
+internal fn Entries.set_key(edit self, slot: Int, key: u64) {
   proved require 0 <= slot < @size
   proved require slot == 0 or @keys[slot - 1] < key
   proved require slot == @size - 1 or key < @keys[slot + 1]
@@ -91,7 +91,7 @@ pub fn Entries.set_key(edit self, slot: Int, key: u64) {
   @keys[slot] = key
 }
 
-pub fn Entries.insert(edit self, slot: Int, key: u64, item: Id) {
+internal fn Entries.insert(edit self, slot: Int, key: u64, item: Id) {
   proved require @size < width and @divides_at(slot, key) and @divides_at(slot, key + 1)
 
   claim @size == old @size + 1 and @keys[slot] == key and @items[slot] == item
@@ -122,7 +122,7 @@ pub fn Entries.insert(edit self, slot: Int, key: u64, item: Id) {
   }
 }
 
-pub fn Entries.remove(edit self, slot: Int) {
+internal fn Entries.remove(edit self, slot: Int) {
   proved require 0 <= slot < @size
 
   claim @size == old @size - 1
@@ -156,12 +156,12 @@ pub fn Entries.remove(edit self, slot: Int) {
   }
 }
 
-pub spec fn Entries.is_before(self, other: Entries) -> Bool {
+internal spec fn Entries.is_before(self, other: Entries) -> Bool {
   @size == 0 or other.size == 0 or @highest() < other.lowest()
 }
 
 // Moves items between two neighbors until the left one has `left_size`.
-pub fn share(edit left: Entries, edit right: Entries, left_size: Int) {
+internal fn share(edit left: Entries, edit right: Entries, left_size: Int) {
   spec total = old left.size + old right.size
 
   proved require left.is_before(right)
@@ -173,7 +173,7 @@ pub fn share(edit left: Entries, edit right: Entries, left_size: Int) {
   while left.size != left_size {
     invariant left.is_before(right) and left.size + right.size == total
     invariant have_the_same(left, right, old left, old right)
-    decreases (Int(left.size) - left_size).abs()
+    decreases max(left.size - left_size, left_size - left.size)
 
     if left.size > left_size {
       pass_right(edit left, edit right)
@@ -205,7 +205,7 @@ fn pass_left(edit left: Entries, edit right: Entries) {
 }
 
 // Whether a and b have the same entries between them as c and d.
-pub spec fn have_the_same(a: Entries, b: Entries, c: Entries, d: Entries) -> Bool {
+internal spec fn have_the_same(a: Entries, b: Entries, c: Entries, d: Entries) -> Bool {
   every key: u64 {
     every id: Id {
       (a.has(key, id) or b.has(key, id)) == (c.has(key, id) or d.has(key, id))
@@ -214,7 +214,7 @@ pub spec fn have_the_same(a: Entries, b: Entries, c: Entries, d: Entries) -> Boo
 }
 
 // A slot's entry is the only one with its key, and there are none between it and the next slots'.
-pub proof fn read_slot(entries: Entries, slot: Int) {
+internal proof fn read_slot(entries: Entries, slot: Int) {
   require 0 <= slot < entries.size
 
   spec key = entries.keys[slot]
@@ -243,7 +243,7 @@ pub proof fn read_slot(entries: Entries, slot: Int) {
   }
 }
 
-pub proof fn read_ends(entries: Entries) {
+internal proof fn read_ends(entries: Entries) {
   claim if entries.size > 0 {
     entries.has(entries.lowest(), entries.items[0])
       and entries.has(entries.highest(), entries.items[entries.size - 1])
@@ -251,7 +251,7 @@ pub proof fn read_ends(entries: Entries) {
 }
 
 // Sharing leaves the lowest and the highest key of two neighbors as they were.
-pub proof fn keep_their_bounds(
+internal proof fn keep_their_bounds(
   left: Entries,
   right: Entries,
   old_left: Entries,

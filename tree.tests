@@ -1,5 +1,5 @@
 import random
-import ./regions { Permissions, last_address }
+import ./core/regions { Permissions, last_address }
 
 // Region n has ten addresses to itself, of which it uses the first `size`.
 fn numbered(n: Int, size: Int = 5) -> Region {

@@ -316,7 +316,7 @@ fn Index.report_to_parent(edit self, child: Id) -> Id? {
   prove @is_layered()
   prove @parents_have_children()
   prove @children_know_parents()
-  prove @levels_are_ordered()
+  proof reporting_keeps_order(was, self, child, parent)
   proof keeps_neighbors(was, self)
   if slot == @nodes.items[parent].entries.size - 1 { parent } else { none }
 }

@@ -91,11 +91,14 @@ spec fn Index.lists(self, parent: Id, child: Id) -> Bool {
 
 spec fn Index.levels_are_ordered(self) -> Bool {
   every a: Id {
-    every b: Id {
-      if @are_peers(a, b) and a != b and @node(a).key <= @node(b).key {
-        max(@node(a).key, @entries(a).highest()) < min(@node(b).key, @entries(b).lowest())
-      }
-    }
+    every b: Id { @are_ordered(a, b) }
+  }
+}
+
+// The nodes of a level don't overlap, even counting a key that a parent has yet to update.
+spec fn Index.are_ordered(self, a: Id, b: Id) -> Bool {
+  if @are_peers(a, b) and a != b and @node(a).key <= @node(b).key {
+    max(@node(a).key, @entries(a).highest()) < min(@node(b).key, @entries(b).lowest())
   }
 }
 
@@ -263,7 +266,7 @@ proof fn stays_in_parent(index: Index, child: Id, parent: Id) {
       if index.node(peer).key < index.node(parent).key {
         index.entries(peer).highest() < index.entries(child).lowest()
       } else {
-        index.entries(peer).lowest() > index.entries(child).highest()
+        index.node(peer).key >= index.entries(peer).lowest() > index.entries(child).highest()
       }
     }
   } by {
@@ -279,6 +282,46 @@ proof fn stays_in_parent(index: Index, child: Id, parent: Id) {
   }
 }
 
+spec fn Index.has_the_order_of(self, was: Index) -> Bool {
+  every a: Id {
+    every b: Id {
+      if was.are_peers(a, b) {
+        @are_peers(a, b) and (was.node(a).key < was.node(b).key) == (@node(a).key < @node(b).key)
+      }
+    }
+  }
+}
+
+// So a parent may take on its child's highest key.
+proof fn reporting_keeps_order(was: Index, now: Index, child: Id, parent: Id) {
+  require was.is_linked() and was.is_up_to_date_except(child)
+  require was.is_node(child) and was.is_node(parent) and was.node(child).parent == parent
+  require every id: Id {
+    now.is_node(id) == was.is_node(id)
+      and if now.is_node(id) {
+        now.node(id).level == was.node(id).level
+          and (id == child or now.node(id).key == was.node(id).key)
+          and (id == parent or identical(now.entries(id), was.entries(id)))
+      }
+  }
+
+  require now.node(child).key == was.entries(child).highest()
+  require now.entries(parent).lowest() >= min(was.entries(parent).lowest(), now.node(child).key)
+  require now.entries(parent).highest() <= max(was.entries(parent).highest(), now.node(child).key)
+
+  claim now.levels_are_ordered()
+  claim now.has_the_order_of(was)
+
+  stays_in_parent(was, child, parent)
+  read_ends(was.entries(child))
+  prove was.node(parent).level == was.node(child).level + 1 and was.entries(child).size > 0
+  prove every a: Id {
+    every b: Id { now.are_ordered(a, b) }
+  } by {
+    prove was.are_ordered(a, b) and was.are_ordered(b, a)
+  }
+}
+
 // Changing keys leaves the links right, unless it puts nodes in another order.
 proof fn keeps_neighbors(was: Index, now: Index) {
   require was.neighbors_agree() and was.neighbors_are_nearest()
@@ -290,13 +333,7 @@ proof fn keeps_neighbors(was: Index, now: Index) {
       }
   }
 
-  require every a: Id {
-    every b: Id {
-      if was.are_peers(a, b) {
-        (was.node(a).key < was.node(b).key) == (now.node(a).key < now.node(b).key)
-      }
-    }
-  }
+  require now.has_the_order_of(was)
 
   claim now.neighbors_agree() and now.neighbors_are_nearest()
 }

@@ -30,10 +30,10 @@ fn Index.share(edit self, left: Id, right: Id, left_size: Int) {
     }
   }
 
-  @nodes.items.edit_two(left, right, (a, b) => {
-    entries.share(edit a.entries, edit b.entries, left_size)
-  })
-
+  var lower = @nodes.items[left].entries, upper = @nodes.items[right].entries
+  entries.share(edit lower, edit upper, left_size)
+  @nodes.items[left].entries = lower
+  @nodes.items[right].entries = upper
   if @nodes.items[left].is_leaf { return }
   @adopt(left)
   @adopt(right)
