@@ -11,9 +11,10 @@ must terminate
 
 part core/terms, core/spans, core/editing
 
+import cost
 import ./core/faults
 import ./core/regions as core { is_further, last_address, should_join }
-import ./tree { Cursor, Tree, finds_a_region }
+import ./tree { Cursor, Tree, finds_a_region, is_balanced }
 
 pub type Access = core.Access
 pub type Permissions = core.Permissions
@@ -79,6 +80,13 @@ pub proof fn joins_exactly(map: RegionMap, lower: u64, upper: u64) {
     (map.region_at(lower) == map.region_at(upper))
       == (a.permissions == b.permissions and is_further(a.source, 1, b.source))
   }
+}
+
+// Deciding a fault takes a step for each level of the tree, and there are few of those.
+pub proof fn stays_shallow(map: RegionMap) {
+  claim map.height() == 0 or 2 * 4.power(map.height()) <= map.region_count()
+
+  is_balanced(map.tree)
 }
 
 // The guard gap is how many bytes above each region no stack may grow into. Its default is Linux's.
@@ -158,6 +166,7 @@ pub fn RegionMap.decide(self, address: u64, access: Access) -> Fault {
   spec start = faults.page_start(address, @page_size)
 
   claim never allocates
+  claim cost.steps() <= @height()
   claim if @byte_at(address) is some(byte) {
     if byte.permissions.allow(access) {
       result is :supply(found)

@@ -4,6 +4,8 @@ part of regionmap
 
 pub spec fn RegionMap.has(self, region: Region) -> Bool { @tree.has(region) }
 
+pub spec fn RegionMap.height(self) -> Int { @tree.height() }
+
 // What an address shows, or none if it isn't mapped.
 pub spec fn RegionMap.byte_at(self, address: Int) -> Byte? { byte_in(@tree, address) }
 
