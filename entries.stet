@@ -102,14 +102,7 @@ internal fn Entries.insert(edit self, slot: Int, key: u64, item: Id) {
     }
   }
 
-  spec was = self
   for i in reverse slot..Int(@size) {
-    invariant @size == was.size
-    invariant every j in 0..width {
-      from = if i < j <= @size { j - 1 } else { j }
-      @keys[j] == was.keys[from] and @items[j] == was.items[from]
-    }
-
     @keys[i + 1] = @keys[i]
     @items[i + 1] = @items[i]
   }
@@ -117,9 +110,6 @@ internal fn Entries.insert(edit self, slot: Int, key: u64, item: Id) {
   @keys[slot] = key
   @items[slot] = item
   @size += 1
-  prove every j in slot..Int(was.size) {
-    @keys[j + 1] == was.keys[j] and @items[j + 1] == was.items[j]
-  }
 }
 
 internal fn Entries.remove(edit self, slot: Int) {
@@ -137,23 +127,13 @@ internal fn Entries.remove(edit self, slot: Int) {
     }
   }
 
-  spec was = self
   @size -= 1
   for i in slot..Int(@size) {
-    invariant @size == was.size - 1
-    invariant every j in 0..width {
-      from = if slot <= j < i { j + 1 } else { j }
-      @keys[j] == was.keys[from] and @items[j] == was.items[from]
-    }
-
     @keys[i] = @keys[i + 1]
     @items[i] = @items[i + 1]
   }
 
   @keys[@size] = last_address
-  prove every j in slot + 1..Int(was.size) {
-    @keys[j - 1] == was.keys[j] and @items[j - 1] == was.items[j]
-  }
 }
 
 internal spec fn Entries.is_before(self, other: Entries) -> Bool {
@@ -171,8 +151,6 @@ internal fn share(edit left: Entries, edit right: Entries, left_size: Int) {
   claim have_the_same(left, right, old left, old right)
 
   while left.size != left_size {
-    invariant left.is_before(right) and left.size + right.size == total
-    invariant have_the_same(left, right, old left, old right)
     decreases max(left.size - left_size, left_size - left.size)
 
     if left.size > left_size {
@@ -266,7 +244,4 @@ internal proof fn keep_their_bounds(
   claim old_right.size == 0 or old_right.lowest() <= old_right.highest()
 
   read_ends(left)
-  read_ends(right)
-  read_ends(old_left)
-  read_ends(old_right)
 }

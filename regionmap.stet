@@ -202,6 +202,7 @@ pub fn RegionMap.decide(self, address: u64, access: Access) -> Fault {
     if below is some(neighbor) { prove @byte_at(neighbor.last) is not none }
   }
 
+  // The region that was found is the one just above the hole.
   prove every above: Region {
     if @has(above) and address < above.first and @is_free(address, above.first) { above == region }
   }
@@ -289,7 +290,6 @@ pub fn RegionMap.protect(edit self, start: u64, size: u64, permissions: Permissi
   @check_mapped(at, span)
   var rest = span
   loop {
-    invariant @page_size == was.page_size and @guard_gap == was.guard_gap
     invariant start <= rest.first and rest.last == span.last and is_boundary(rest.first, @page_size)
     invariant @tree.is_first_from(at, rest.first)
       and @is_protected(was, start, rest.first, permissions)

@@ -109,11 +109,7 @@ internal fn Tree.insert(edit self, at: Cursor, region: Region) -> Cursor {
   claim @owns(result) and @key_at(result) == region.last
   claim every other: Region { @has(other) == (other == region or (old self).has(other)) }
 
-  proof {
-    finds_the_same(self, at, region.first)
-    finds_a_region(self, at)
-  }
-
+  proof finds_a_region(self, at)
   @members = proof_only(@members.with_key(region))
   prove every other: Region {
     is_member(@members, other) == (other == region or (old self).has(other))
@@ -141,11 +137,7 @@ internal fn Tree.remove(edit self, at: Cursor) -> Cursor {
   @regions.release(id)
   next = @index.remove(at)
   prove leads_to(@index, @regions, @members)
-  proof {
-    finds_the_same(self, next, key)
-    finds_a_region(self, next)
-  }
-
+  proof finds_a_region(self, next)
   next
 }
 
@@ -225,12 +217,6 @@ spec fn leads_to(index: Index, regions: Arena<Region>, members: SpecSet<Region>)
         }
       }
     }
-}
-
-proof fn finds_the_same(tree: Tree, at: Cursor, address: Int) {
-  claim tree.is_first_from(at, address) == tree.index.is_first_from(at, address)
-
-  read_leaves(tree.index)
 }
 
 internal proof fn finds_a_region(tree: Tree, at: Cursor) {

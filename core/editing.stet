@@ -34,17 +34,12 @@ fn RegionMap.clear(edit self, from: Cursor, span: Span) -> Cursor {
 
       if region.first >= span.first { return at }
       at = @tree.insert(at, region.part(region.first, span.first - 1))
-      prove every address: u64 {
-        span.first <= address <= span.last or byte_in(@tree, address) == byte_in(was, address)
-      }
-
       prove @tree.is_clear(span.first, span.last)
       return @tree.after(at)
     }
 
     if region.first < span.first {
       @tree.set(at, region.part(region.first, span.first - 1))
-      prove @tree.none_end_in(span.first, region.last + 1)
       at = @tree.after(at)
       proof finds_a_region(@tree, at)
     } else {
@@ -103,10 +98,7 @@ fn RegionMap.protect_part(edit self, at: Cursor, part: Region, permissions: Perm
   prove @byte_at(part.last) == part.byte_at(part.last)
   if part.permissions == permissions { return at }
   hole = @clear(at, Span { first: part.first, last: part.last })
-  changed = with_permissions(part, permissions)
-  whole = @fill(hole, changed)
-  prove @byte_at(part.last) == changed.byte_at(part.last)
-  whole
+  @fill(hole, with_permissions(part, permissions))
 }
 
 fn with_permissions(region: Region, permissions: Permissions) -> Region {
@@ -159,12 +151,13 @@ fn RegionMap.grow_into(edit self, span: Span) fails Error {
   if region.source is :stack(_) {
     below = @region_before(top)
     proof if below is some(neighbor) { prove @byte_at(neighbor.last) is not none }
+
+    // If anything lower is within the guard gap, then so is the nearest region.
     prove @is_free(span.first - @guard_gap, region.first)
       != faults.is_guarded(span.first, below, @guard_gap)
     if faults.is_guarded(span.first, below, @guard_gap) { fail :guard_gap }
   }
 
-  prove not was.is_guarded_stack(span.first)
   _ = @fill(hole, region.continued_to(span.last) else fail :offset_overflow)
 }
 
@@ -187,20 +180,17 @@ fn RegionMap.moved_parts(self, from: Cursor, origin: Span, target: Span) -> List
     invariant origin.first <= next and rest.last == origin.last and @tree.is_first_from(at, next)
     invariant next == origin.first or any lower: Region { @has(lower) and lower.last + 1 == next }
     invariant tiles(parts, target.first, next + distance, @page_size)
-    invariant every part in parts { @shows_all_of(part, distance) }
     decreases rest.last - rest.first
 
     prove @byte_at(next) is not none
     part = origin.part_of(@tree.get(at) else never)
     prove part.first == next and @shows_all_of(part, 0)
     moved = part.moved_to(target.first + (part.first - origin.first))
-    prove @shows_all_of(moved, distance)
     prove is_aligned(moved.first, moved.last, @page_size) by {
       boundary_moves(part.first, origin.first, target.first, @page_size)
       boundary_moves(part.last + 1, origin.first, target.first, @page_size)
     }
 
-    proof one_more_tile(parts, moved, target.first, @page_size)
     parts.push(moved)
     rest = rest.above(part.last) else return parts
     at = @tree.after(at)
@@ -228,7 +218,6 @@ fn RegionMap.fill_with(edit self, from: Cursor, span: Span, parts: [Region]) {
   for i, part in parts {
     spec next = end_of(parts, i, span.first)
 
-    invariant @page_size == was.page_size and @guard_gap == was.guard_gap
     invariant next > span.last or @tree.is_first_from(hole, next)
     invariant every address: u64 {
       if span.first <= address < next {
@@ -240,9 +229,6 @@ fn RegionMap.fill_with(edit self, from: Cursor, span: Span, parts: [Region]) {
       }
     }
 
-    prove span.first <= part.first == next
-      and part.last <= span.last
-      and is_aligned(part.first, part.last, @page_size)
     proof free_is_clear(self, part.first, part.last)
     at = @fill(hole, part)
     prove part.last == span.last or @byte_at(part.last + 1) is none
@@ -263,13 +249,6 @@ spec fn tiles(parts: [Region], start: Int, end: Int, page_size: PageSize) -> Boo
 // Where the first `count` parts end.
 spec fn end_of(parts: [Region], count: Int, start: Int) -> Int {
   if 0 < count <= parts.size { parts[count - 1].last + 1 } else { start }
-}
-
-proof fn one_more_tile(parts: [Region], part: Region, start: Int, page_size: PageSize) {
-  require tiles(parts, start, part.first, page_size)
-    and is_aligned(part.first, part.last, page_size)
-
-  claim tiles(parts + [part], start, part.last + 1, page_size)
 }
 
 // Whether a cursor is at the region that has an address.

@@ -199,9 +199,6 @@ proof fn boundary_moves(address: Int, from: u64, to: u64, page_size: PageSize) {
     and from <= address
 
   claim is_boundary(address - from + to, page_size)
-
-  boundaries_add(from, address - from, page_size)
-  boundaries_add(to, address - from, page_size)
 }
 
 proof fn free_is_clear(map: RegionMap, first: u64, last: u64) {

@@ -10,10 +10,7 @@ pub proof fn is_balanced(tree: Tree) {
 
   (index, regions) = (tree.index, tree.members.keys())
   prove index.is_valid() and index.has_only_keys_of(regions)
-  if index.height > 0 {
-    counts_entries(index, regions, index.root, none)
-    count_up_to_grows(regions, -1, index.highest)
-  }
+  if index.height > 0 { counts_entries(index, regions, index.root, none) }
 }
 
 spec fn Index.has_only_keys_of(self, regions: [Region]) -> Bool {
@@ -70,17 +67,13 @@ proof fn counts_entries(index: Index, regions: [Region], id: Id, earlier: Id?) {
 
   entries = node.entries
   if earlier is some(peer) {
-    read_ends(index.entries(peer))
-    read_ends(entries)
     counts_slot(index, regions, id, 0, (peer, index.entries(peer).size - 1))
   } else {
     counts_slot(index, regions, id, 0, none)
   }
 
-  read_slot(entries, 1)
   counts_slot(index, regions, id, 1, (id, 0))
   if entries.size >= 4 {
-    read_slot(entries, 2)
     counts_slot(index, regions, id, 2, (id, 1))
     counts_slot(index, regions, id, 3, (id, 2))
   }
@@ -105,7 +98,6 @@ proof fn counts_slot(index: Index, regions: [Region], id: Id, slot: Int, earlier
 
   if level == 0 {
     read_leaves(index)
-    prove index.has(entries.keys[slot], entries.items[slot])
     count_up_to_grows(regions, low, entries.keys[slot])
   } else {
     read_child(index, id, slot)
@@ -124,5 +116,5 @@ proof fn has_room_to_grow(index: Index) {
   claim index.height < 32
 
   counts_entries(index, [], index.root, none)
-  prove 4.power(32) == 1 << 64
+  prove 4.power(32) == 1 << 64  // So a full root at that height would need too many addresses.
 }

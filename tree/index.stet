@@ -211,7 +211,6 @@ fn Index.put(edit self, at: Cursor, key: u64, item: Id) {
     leaf_change_keeps_others(old self, self, at.node)
   }
 
-  prove @is_edit_of(old self, added: (key, item), removed: none)
   if at.slot == @nodes.items[at.node].entries.size - 1 { @report_highest(at.node) }
 }
 
@@ -311,11 +310,9 @@ fn Index.report_to_parent(edit self, child: Id) -> Id? {
   @nodes.items[parent].entries.set_key(slot, key)
   @nodes.items[child].key = proof_only(key)
 
-  prove @entries(parent).lowest() >= min(was.entries(parent).lowest(), key)
   prove @entries(parent).highest() <= max(was.entries(parent).highest(), key)
   prove @has_the_nodes_of(was)
   prove @is_up_to_date_except(parent)
-  prove @is_layered()
   prove @parents_have_children()
   prove @children_know_parents()
   proof reporting_keeps_order(was, self, child, parent)

@@ -11,6 +11,7 @@ fn Index.rebalance(edit self, leaf: Id) {
 
   var small = leaf
   for level in 0..@height {
+    // Only one node is ever too small, and it's a level higher each time.
     invariant @is_searchable() and @is_filled_except(small) and @has_the_same_as(old self)
     invariant @height == old @height and @is_node(small) and @node(small).level == level
     invariant @root_forks() or small == @root

@@ -64,7 +64,6 @@ fn Index.adopt(edit self, parent: Id) {
 
   children = @nodes.items[parent].entries
   for slot in 0..Int(children.size) {
-    invariant @has_the_levels_of(was)
     invariant every i in 0..slot {
       @is_node(children.items[i]) and @node(children.items[i]).parent == parent
     }
@@ -242,10 +241,7 @@ proof fn regrouping_keeps_order(pair: Pair, was: Index, now: Index) {
     read_ends(after)
   }
 
-  prove after.lowest() >= min(before.lowest(), was.entries(pair.left).lowest()) by {
-    read_ends(after)
-  }
-
+  prove after.lowest() >= min(before.lowest(), was.entries(pair.left).lowest())
   stays_in_parent(was, pair.left, pair.parent)
 }
 
@@ -275,17 +271,8 @@ proof fn regrouping_keeps_entries(pair: Pair, was: Index, now: Index) {
     }
   } by {
     if leaf == pair.left or leaf == pair.right {
-      prove pair.has(key, item, was) and pair.has(key, item, now)
-      leaf_has(was, pair.left, key, item)
-      leaf_has(was, pair.right, key, item)
       leaf_has(now, pair.left, key, item)
       leaf_has(now, pair.right, key, item)
-    } else {
-      prove pair.keeps_node(leaf, was, now)
-      leaf_has(was, leaf, key, item)
-      leaf_has(now, leaf, key, item)
     }
   }
-
-  have_each_other(was, now)
 }

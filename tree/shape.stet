@@ -236,15 +236,6 @@ proof fn read_leaf(index: Index, leaf: Id) {
   }
 }
 
-proof fn read_slots(index: Index) {
-  claim every id: Id {
-    if index.is_node(id) {
-      entries = index.entries(id)
-      every slot in 0..Int(entries.size) { entries.has(entries.keys[slot], entries.items[slot]) }
-    }
-  }
-}
-
 proof fn read_leaves(index: Index) {
   claim every id: Id {
     if index.is_leaf(id) {
@@ -252,8 +243,6 @@ proof fn read_leaves(index: Index) {
       every slot in 0..Int(entries.size) { index.has(entries.keys[slot], entries.items[slot]) }
     }
   }
-
-  read_slots(index)
 }
 
 // A node's keys lie between those of its parent's neighbors.
@@ -354,22 +343,6 @@ proof fn read_child(index: Index, parent: Id, slot: Int) {
   read_slot(entries, slot)
 }
 
-spec fn Index.has_all_of(self, other: Index) -> Bool {
-  every leaf: Id {
-    every key: u64 {
-      every item: Id {
-        if other.is_leaf(leaf) and other.entries(leaf).has(key, item) { @has(key, item) }
-      }
-    }
-  }
-}
-
-proof fn have_each_other(was: Index, now: Index) {
-  require was.has_all_of(now) and now.has_all_of(was)
-
-  claim now.has_the_same_as(was)
-}
-
 proof fn leaf_has(index: Index, leaf: Id, key: u64, item: Id) {
   claim if index.is_leaf(leaf) and index.entries(leaf).has(key, item) { index.has(key, item) }
 }
@@ -418,8 +391,6 @@ proof fn clears_peers(index: Index, leaf: Id, key: u64) {
       key < index.entries(peer).lowest()
     }
   }
-
-  if index.node(leaf).next is some(next) { read_ends(index.entries(next)) }
 }
 
 proof fn leaf_change_keeps_others(was: Index, now: Index, leaf: Id) {

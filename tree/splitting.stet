@@ -73,12 +73,6 @@ fn Index.split(edit self, left: Id) {
   prove pair.is_in(was) and pair.is_in(self)
   prove every id: Id { id == right or pair.keeps_node(id, was, self) }
   proof regrouping_is_safe(pair, was, self)
-  prove every id: Id {
-    if @are_peers(id, left) and id != left and id != right {
-      was.are_peers(id, left) and identical(@entries(id), was.entries(id))
-    }
-  }
-
   proof peers_are_apart(was, left)
 }
 
@@ -141,17 +135,10 @@ proof fn same_leaf_overlaps(was: Index, before: Cursor, now: Index, after: Curso
   (a, b) = (was.entries(before.node), now.entries(after.node))
   read_leaves(was)
   read_leaves(now)
-  prove now.key_at(after) == was.key_at(before)
-  if before.slot < a.size {
-    read_slot(a, before.slot)
-    read_slot(b, after.slot)
-  } else {
+  if before.slot == a.size {
     read_leaf(was, before.node)
     read_leaf(now, after.node)
-    read_ends(a)
-    read_ends(b)
     prove now.has(a.highest(), a.items[a.size - 1])
-    prove b.size > 0
     prove was.has(b.highest(), b.items[b.size - 1])
   }
 }
