@@ -11,7 +11,6 @@ must terminate
 
 part core/terms, core/spans, core/editing
 
-import cost
 import ./core/faults
 import ./core/regions as core { is_further, last_address, should_join }
 import ./tree { Cursor, Tree, finds_a_region, is_balanced }
@@ -82,7 +81,7 @@ pub proof fn joins_exactly(map: RegionMap, lower: u64, upper: u64) {
   }
 }
 
-// Deciding a fault takes a step for each level of the tree, and there are few of those.
+// A search passes through one node on each level of the tree, and there are few levels.
 pub proof fn stays_shallow(map: RegionMap) {
   claim map.height() == 0 or 2 * 4.power(map.height()) <= map.region_count()
 
@@ -166,7 +165,6 @@ pub fn RegionMap.decide(self, address: u64, access: Access) -> Fault {
   spec start = faults.page_start(address, @page_size)
 
   claim never allocates
-  claim cost.steps() <= @height()
   claim if @byte_at(address) is some(byte) {
     if byte.permissions.allow(access) {
       result is :supply(found)

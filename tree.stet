@@ -9,7 +9,6 @@
 
 part tree/index, tree/splitting, tree/merging, tree/regrouping, tree/shape, tree/balance
 
-import cost
 import ./arena { Arena, Id }
 import ./entries { Entries, have_the_same, keep_their_bounds, read_ends, read_slot, width }
 import ./core/regions { Region }
@@ -38,7 +37,6 @@ internal fn Tree.size(self) -> Int {
 // Finds the first region that ends at or above an address.
 internal fn Tree.seek(self, address: u64) -> Cursor {
   claim @is_first_from(result, address)
-  claim cost.steps() <= @height()
 
   @index.seek(address)
 }

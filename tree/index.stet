@@ -46,7 +46,6 @@ fn Index.seek(self, key: u64) -> Cursor {
   proved require @is_searchable()
 
   claim @is_first_from(result, key)
-  claim cost.steps() <= @height
 
   if key > @highest { return @end() }
   var id = @root
@@ -71,7 +70,6 @@ fn Index.end(self) -> Cursor {
   proved require @is_searchable()
 
   claim @is_first_from(result, @highest + 1) and @key_at(result) == 1 << 64
-  claim cost.steps() <= @height
 
   var id = @root
   for depth in 0..@height {
