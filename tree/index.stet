@@ -59,6 +59,9 @@ fn Index.seek(self, key: u64) -> Cursor {
     slot = branch.slot_for(key)
     proof read_slot(branch, slot)
     id = branch.items[slot]
+
+    // A node's keys and items are in different cache lines, and this waits for them together.
+    @nodes.items.prefetch(id)
   }
 
   slot = @nodes.items[id].entries.slot_for(key)
