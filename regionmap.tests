@@ -140,6 +140,18 @@ test "a fault yields its page's offset in the file, or says why not" {
   expect map.decide(each(0, 0xfff, 0x4000, last_address), :load) == :refuse(:unmapped)
 }
 
+fn supplied_accesses(permissions: Permissions) -> List<Access> {
+  map = map_of([region(0x1000, 0x1000, permissions, :zeros)])
+  Access.all.filter(access => map.decide(0x1000, access) is :supply(_))
+}
+
+test supplied_accesses {
+  no_access    => []
+  read_only    => [:load]
+  read_write   => [:load, :store]
+  read_execute => [:load, :fetch]
+}
+
 test "a stack grows down to the guard gap and no further" {
   neighbor = region(0x1000, 0x1000, each(read_write, no_access), each(:zeros, :stack(0)))
   var map = map_of([neighbor, region(0x20_0000, 0x1000, read_write, :stack(0x80_0000))])
