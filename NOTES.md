@@ -14,9 +14,11 @@
 5. A fault is given the page that belongs at its address if the permissions allow the access, and otherwise the true reason why not.
 6. A call that is rejected, or a fault that is refused, changes nothing.
 7. The tree stays balanced, so a fault is quick however many regions there are, and whatever order they came in.
+8. No address or size makes a call on a map panic or run forever, since an emulator passes them on from its guest.
 
 ## Other rules
 - A size of zero is rejected, even as `resize`'s new size, and a size is never rounded up to a page.
+- A call that is wrong in several ways reports a bad address or size first, and an unmapped page before an occupied one.
 - A file offset or a stack's room needn't be a multiple of the page size. A call is rejected if some byte's offset or room wouldn't fit in 64 bits.
 - `protect`, `resize` and `move` may span several regions, but are rejected if any page that they name is unmapped.
 - `resize` rejects growing a stack upward if a new page would be in the guard gap above the region below it. Another piece of the same stack counts as such a region.

@@ -1,7 +1,7 @@
 # regionmap
 A map of a process's memory regions, for an emulator. You place, resize, move and protect pages at addresses that you choose, and the map splits and joins its regions to match. On a fault, it says what belongs at that page, extends a stack, or says why the access is refused.
 
-Add it with `stet add DIR mem/regionmap`, where DIR is this folder.
+Add it with `stet add DIR mem/regionmap`, where DIR is this folder. That takes about a minute, since it proves that no call panics or runs forever.
 
 ```stet
 import mem/regionmap { RegionMap, read_execute, read_write }
@@ -53,24 +53,35 @@ The first five fail with an `Error` that says why, and then nothing has changed.
 | `:unmapped` | The page is in any other hole. |
 
 ## Speed
-The regions are in a B+ tree. A fault takes time in the logarithm of their number, and a change also takes time for each region that it touches. A region takes 60 to 70 bytes, which the map reuses after a removal but doesn't give back. These are nanoseconds a call at random addresses, on one core of a Xeon server.
+The regions are in a B+ tree. A fault takes time in the logarithm of their number, and a change also takes time for each region that it touches. A region takes 80 to 100 bytes, which the map reuses after a removal but doesn't give back. These are nanoseconds a call at random addresses, on one core of a Xeon server.
 
 | Regions | fault | protect | resize | move |
 |-:|-:|-:|-:|-:|
-| 1,000 | 17 | 80 | 60 | 120 |
-| 65,536 | 70 | 150 | 140 | 230 |
-| 1,000,000 | 220 | 330 | 400 | 450 |
+| 1,000 | 28 | 90 | 65 | 120 |
+| 65,536 | 80 | 150 | 170 | 250 |
+| 1,000,000 | 250 | 350 | 400 | 440 |
 
 To time it yourself, run `stet build bench/main.stet -o tmp/bench && tmp/bench 1000 65536 1000000`.
 
 ## What's proved, and what's only tested
-Proved, for calls that return:
-- A rejected call, and any fault that doesn't extend a stack, leave the map as it was.
-- Given two regions, the rule for joining joins them exactly when they touch, their permissions match and their sources continue.
-- Cutting a part from one region, moving one or joining two keeps each byte's permissions and source byte.
-- Given the regions around a faulting page, the answer has the right source and offset, or the right refusal. A stack extension ends at the stack, stays within its limit, and stays out of the guard gap above the region below.
-- `decide` never allocates.
+Proved, for every map that you can make, and any addresses and sizes:
+- **Joining.** No two regions overlap. Two neighboring addresses are in one region exactly when their permissions match and their sources continue without a break.
+- **What a call leaves.** After `place`, `remove`, `protect`, `resize` or `move`, each address that it named has the permissions and shows the source byte that it should, and every other address is as it was. So splitting, joining or moving a region never changes which byte it shows.
+- **When a call succeeds.** Each of those five succeeds exactly when its request is valid. Otherwise it gives a true reason, and changes nothing.
+- **Faults.** `decide` gives the page's source and offset, the stack extension or the refusal that the map's regions call for, and never allocates. `fault` gives the same answer, adds just the extension that it reports, and otherwise changes nothing.
+- **The guard gap.** No page that a fault or a `resize` adds to a stack is in the guard gap above another region. You can still place or move a stack there.
+- **Reading.** `region_at` finds the region that has an address, `regions` yields each one once and in order, and `region_count` counts them.
+- **The tree.** It stays in order, with every leaf at the same depth, and a search finds the right region. With h levels above its leaves, it has at least 2 × 4^h regions, unless h is 0.
+- **Nothing stops the program.** No call on a map panics or runs forever. That doesn't cover running out of memory, and the map sets no limit on its regions, so check `region_count()` if a guest mustn't use it all.
 
-Only tested: that the tree stays ordered and balanced and finds the right regions, and that each call applies those rules to the right ones. So for the map as a whole, the rules on joining, source bytes and the guard gap rest on tests, as do when a call is rejected and the guard gap in `resize`. The tests compare random calls with a plain list of pages, at both ends of the address space, check the tree's shape, and run a million regions through a built program.
+The claims are at the top of each function in regionmap.stet. The terms that they use, such as what an address shows, are in core/terms.stet and at the end of core/regions.stet.
 
-Checked at run time: the tree's indexes and sums, and that a page size is a power of two, that a `Region` you build is well formed, and that `source_at` is given one of its region's addresses. Breaking one of those panics, so pass a page size from outside through `PageSize.of` first.
+Only tested:
+- Which reason a call gives when several are true, and the words of each error.
+- What the named permissions, such as `read_only`, allow, and the default page size and guard gap.
+- How long a call takes, and that the tree reuses its nodes. The tree's height is proved, but not the work that a call does in it. A script runs a million regions through a built program.
+- That whoever adds the package gets no warning about it, and that the example above runs. slow/importer.sh tries those, and has to be run by hand.
+
+The tests also compare random calls with two plain models, which call none of the package's code. One is a list of pages, and follows deep trees. The other takes any address and size, valid or not, with regions that are huge or far apart. Both go on using a map and its copy.
+
+Checked at run time: that a page size is a power of two, that a `Region` you build is well formed, and what the methods of `Region` and `Source` require, such as that `source_at` is given one of its region's addresses. Breaking one of those panics, so pass a page size from outside through `PageSize.of` first.
