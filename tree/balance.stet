@@ -32,15 +32,6 @@ spec fn count_up_to(regions: [Region], key: Int) -> Int {
   regions.count(region => region.last <= key)
 }
 
-proof fn count_up_to_grows(regions: [Region], low: Int, high: Int) {
-  require low < high
-
-  claim count_up_to(regions, low) <= count_up_to(regions, high)
-  claim if any region in regions { region.last == high } {
-    count_up_to(regions, low) < count_up_to(regions, high)
-  }
-}
-
 // Whether there are this many addresses above `low` and up to `high`, and as many regions.
 spec fn Index.spans(self, regions: [Region], low: Int, high: Int, count: Int) -> Bool {
   high - low >= count
@@ -98,7 +89,6 @@ proof fn counts_slot(index: Index, regions: [Region], id: Id, slot: Int, earlier
 
   if level == 0 {
     read_leaves(index)
-    count_up_to_grows(regions, low, entries.keys[slot])
   } else {
     read_child(index, id, slot)
     if earlier is some((peer, at)) {

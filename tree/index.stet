@@ -311,11 +311,9 @@ fn Index.report_to_parent(edit self, child: Id) -> Id? {
   @nodes.items[parent].entries.set_key(slot, key)
   @nodes.items[child].key = proof_only(key)
 
-  prove @entries(parent).highest() <= max(was.entries(parent).highest(), key)
   prove @has_the_nodes_of(was)
   prove @is_up_to_date_except(parent)
   prove @parents_have_children()
-  prove @children_know_parents()
   proof reporting_keeps_order(was, self, child, parent)
   proof keeps_neighbors(was, self)
   if slot == @nodes.items[parent].entries.size - 1 { parent } else { none }

@@ -373,7 +373,6 @@ proof fn leaf_change_keeps_links(was: Index, now: Index, leaf: Id) {
   }
 
   prove now.levels_are_ordered()
-  keeps_neighbors(was, now)
 }
 
 proof fn clears_peers(index: Index, leaf: Id, key: u64) {
