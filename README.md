@@ -79,7 +79,7 @@ The claims are at the top of each function in regionmap.stet. The terms that the
 Only tested:
 - Which reason a call gives when several are true, and the words of each error.
 - What the named permissions, such as `read_only`, allow, and the default page size and guard gap.
-- How long a call takes, and that the tree reuses its nodes. The tree's height is proved, but not the work that a call does in it. A script runs a million regions through a built program.
+- How long a call takes, and that the tree reuses its nodes. The tree's height is proved, but not the work that a call does in it. Two scripts use a million regions: one makes calls that span them all, and one checks that each kind of call on a few pages stays quick.
 - That whoever adds the package gets no warning about it, and that the example above runs. slow/importer.sh tries those, and has to be run by hand.
 
 The tests also compare random calls with two plain models, which call none of the package's code. One is a list of pages, and follows deep trees. The other takes any address and size, valid or not, with regions that are huge or far apart. Both go on using a map and its copy.
