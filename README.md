@@ -70,7 +70,7 @@ Proved, for every map that you can make, and any addresses and sizes:
 - **When a call succeeds.** Each of those five succeeds exactly when its request is valid. Otherwise it gives a true reason, and changes nothing.
 - **Faults.** `decide` gives the page's source and offset, the stack extension or the refusal that the map's regions call for, and never allocates. `fault` gives the same answer, adds just the extension that it reports, and otherwise changes nothing.
 - **The guard gap.** No page that a fault or a `resize` adds to a stack is in the guard gap above another region. You can still place or move a stack there.
-- **Reading.** `region_at` finds the region that has an address, `regions` yields each one once and in order, and `region_count` counts them.
+- **Reading.** `region_at` finds the region that has an address, `regions` yields each one once and in order, and `region_count` counts them. None of them allocates, so none copies the map.
 - **The tree.** It stays in order, with every leaf at the same depth, and a search finds the right region. With h levels above its leaves, it has at least 2 × 4^h regions, unless h is 0.
 - **Nothing stops the program.** No call on a map panics or runs forever. That doesn't cover running out of memory, and the map sets no limit on its regions, so check `region_count()` if a guest mustn't use it all.
 

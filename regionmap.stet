@@ -97,12 +97,14 @@ pub fn RegionMap.new(page_size: PageSize = 4096, guard_gap: u64 = 1 << 20) -> Re
 }
 
 pub fn RegionMap.region_count(self) -> Int {
+  claim never allocates
   claim result == @tree.all().size()
 
   @tree.size()
 }
 
 pub fn RegionMap.region_at(self, address: u64) -> Region? {
+  claim never allocates
   claim every region: Region { (result == region) == (@has(region) and region.has(address)) }
   claim @byte_at(address) == if result is some(region) { region.byte_at(address) } else { none }
 
@@ -112,6 +114,7 @@ pub fn RegionMap.region_at(self, address: u64) -> Region? {
 
 // The regions in order, starting with the first that ends at or above `from`.
 pub fn RegionMap.regions(self, from: u64 = 0) -> Regions {
+  claim never allocates
   claim every region: Region { result.has(region) == (@has(region) and region.last >= from) }
 
   Regions { tree: @tree, at: @tree.seek(from) }
@@ -122,6 +125,8 @@ pub type Regions { tree: read Tree, at: Cursor }
 
 pub Regions is Iterator {
   fn next(edit self) -> Region? {
+    claim never allocates
+
     // It yields each region once, from the lowest up.
     claim every region: Region { (old self).has(region) == (result == region or @has(region)) }
     claim every later: Region {
