@@ -2,8 +2,9 @@
 
 ## Open questions
 - **Is a stack the same source as zeros?** Taken as no. A stack shows zeros, but it is a source of its own, since a heap that joined one would either start to grow down or stop the stack from growing. Two pieces of stack continue each other when they would stop growing at the same address.
-- **Does the guard gap bind anything but a stack's growth?** Taken as no. Callers choose their addresses, so they may place or move a region anywhere that is free, and grow one that isn't a stack right up to a stack.
-- **Does every region have a guard gap above it?** Taken as yes, since SPEC.md says "never". Linux leaves out regions with no permissions, and other stacks.
+- **Does the guard gap bind anything but a stack's growth?** Taken as no. Callers choose their addresses, so they may place or move a region anywhere that is free, and grow one that isn't a stack right up to a stack. An overrun of that stack then lands in its neighbor, and isn't refused. The alternative is for `resize` to keep the gap from below too, as Linux's `brk` does.
+- **Does every region have a guard gap above it?** Taken as yes, since SPEC.md says "never". That includes a lower piece of the same stack, so a fault doesn't refill a small hole in a stack. Linux leaves out regions with no permissions, and other stacks.
+- **May a stack grow down to address 0?** Taken as yes, if it has the room and nothing is mapped below it, so a null pointer can extend a stack. The alternative is a lowest address for stacks, like Linux's `mmap_min_addr`.
 - **What does a fault past the end of a file mean?** The map doesn't know how long a file is, so it yields the offset, and the caller decides.
 
 ## Rules that must always hold
@@ -22,5 +23,5 @@
 - A file offset or a stack's room needn't be a multiple of the page size. A call is rejected if some byte's offset or room wouldn't fit in 64 bits.
 - `protect`, `resize` and `move` may span several regions, but are rejected if any page that they name is unmapped.
 - `resize` rejects growing a stack upward if a new page would be in the guard gap above the region below it. Another piece of the same stack counts as such a region.
-- A stack's limit moves with it, and any piece of a stack with a hole beneath it can grow, down to that limit.
+- A stack's limit moves with it, and any piece of a stack with a hole beneath it can grow, down to that limit or to the guard gap above the next region.
 - In a hole, the limit is looked at first, then the guard gap, and then the permissions.

@@ -43,7 +43,7 @@ The first five fail with an `Error` that says why, and then nothing has changed.
 |-|-|
 | `:zeros` | Zero. |
 | `:file(number, offset)` | That byte of a file. The number is your own, so use different ones for mappings that mustn't join, such as a shared and a private one. |
-| `:stack(room)` | Zero, in a stack that may grow down by `room` more bytes. |
+| `:stack(room)` | Zero, in a stack that may grow down by as many whole pages as fit in `room` bytes. For no limit, give its start address as its room, since the largest u64 is rejected. |
 
 | Refusal | What it means |
 |-|-|
@@ -51,6 +51,8 @@ The first five fail with an `Error` that says why, and then nothing has changed.
 | `:guard_gap` | A stack would come closer than the guard gap to the region below it. |
 | `:stack_overflow` | The page is below a stack's limit, by no more than the guard gap or one page. |
 | `:unmapped` | The page is in any other hole. |
+
+A fault in a hole is only put down to a stack that's the next region above it. If that stack's room reaches address 0, a null pointer extends it too, so place a `no_access` page there.
 
 ## Speed
 The regions are in a B+ tree. A fault takes time in the logarithm of their number, and a change also takes time for each region that it touches. A region takes 80 to 100 bytes, which the map reuses after a removal but doesn't give back. These are nanoseconds a call at random addresses, on one core of a Xeon server.

@@ -190,3 +190,48 @@ test "the widest guard gap doesn't wrap around" {
   map.place(0x1000, 0x1000, read_write, :zeros)
   expect map.fault(top_page - 1, :load) == :refuse(:guard_gap)
 }
+
+test "only the region just above a hole decides what a fault there means" {
+  var map = map_of([region(0x100_0000, 0x1000, read_write, :stack(0x10_0000))])
+  expect map.decide(0xf0_0000, :store) is :extend_stack(_)
+  expect map.decide(0xef_ffff, :store) == :refuse(:stack_overflow)
+  map.place(0xf8_0000, 0x1000, read_write, :zeros)
+  expect map.decide(each(0xf0_0000, 0xef_ffff), :store) == :refuse(:unmapped)
+}
+
+test "a stack grows only by the whole pages that fit in its room" {
+  map = map_of([region(0x10_0000, 0x1000, read_write, :stack(0x1800))])
+  expect map.decide(0xf_f000, :store)
+    == :extend_stack(region(0xf_f000, 0x1000, read_write, :stack(0x800)))
+  expect map.decide(0xf_efff, :store) == :refuse(:stack_overflow)
+}
+
+test "a stack with no limit grows to address 0, unless a region is in the way" {
+  var map = RegionMap.new()
+  expect map.place(0x40_0000, 0x1000, read_write, :stack(last_address)) fails :offset_overflow
+  map.place(0x40_0000, 0x1000, read_write, :stack(0x40_0000))
+  expect map.decide(0, :store) == :extend_stack(region(0, 0x40_0000, read_write, :stack(0)))
+  map.place(0, 0x1000, no_access, :zeros)
+  expect map.decide(0, :store) == :refuse(:denied(no_access))
+  expect map.decide(0x1000, :store) == :refuse(:guard_gap)
+}
+
+test "one piece of a stack keeps out of the guard gap above another" {
+  stack = region(0x40_0000, 0x4000, read_write, :stack(0x10_0000))
+  var punched = map_of([stack]), protected = map_of([stack])
+  punched.remove(0x40_1000, 0x1000)
+  expect punched.fault(0x40_1000, :store) == :refuse(:guard_gap)
+  protected.protect(0x40_0000, 0x1000, no_access)
+  expect protected.resize(0x40_0000, 0x4000, 0x5000) fails :guard_gap
+}
+
+test "a heap may be resized right up to a stack, which then overruns into it" {
+  var map = map_of([
+    region(0x10_0000, 0x1000, read_write, :zeros),
+    region(0x30_0000, 0x1000, read_write, :stack(0x10_0000)),
+  ])
+
+  map.resize(0x10_0000, 0x1000, 0x20_0000)
+  expect map.fault(0x2f_fff8, :store)
+    == :supply(Page { start: 0x2f_f000, permissions: read_write, source: :zeros })
+}
