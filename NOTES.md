@@ -6,6 +6,7 @@
 - **Does every region have a guard gap above it?** Taken as yes, since SPEC.md says "never". That includes a lower piece of the same stack, so a fault doesn't refill a small hole in a stack. Linux leaves out regions with no permissions, and other stacks.
 - **May a stack grow down to address 0?** Taken as yes, if it has the room and nothing is mapped below it, so a null pointer can extend a stack. The alternative is a lowest address for stacks, like Linux's `mmap_min_addr`.
 - **What does a fault past the end of a file mean?** The map doesn't know how long a file is, so it yields the offset, and the caller decides.
+- **Should a map limit its regions, or give memory back?** Taken as no, since SPEC.md gives no limit. A map, and each copy of it, keeps the memory of the most regions that it ever had. The alternatives are a limit that the caller sets, like Linux's `max_map_count`, which needs a new error, and rebuilding a tree that's mostly vacant, which makes an occasional removal slow.
 
 ## Rules that must always hold
 1. An address belongs to at most one region, and a call changes only the addresses that it names.

@@ -54,8 +54,8 @@ The first five fail with an `Error` that says why, and then nothing has changed.
 
 A fault in a hole is only put down to a stack that's the next region above it. If that stack's room reaches address 0, a null pointer extends it too, so place a `no_access` page there.
 
-## Speed
-The regions are in a B+ tree. A fault takes time in the logarithm of their number, and a change also takes time for each region that it touches. A region takes 80 to 100 bytes, which the map reuses after a removal but doesn't give back. These are nanoseconds a call at random addresses, on one core of a Xeon server.
+## Speed and memory
+The regions are in a B+ tree. A fault takes time in the logarithm of their number, and any other change also takes time for each region in the pages that it names, even if it's rejected. So to grow a run of many regions, give `resize` just its last page. These are nanoseconds a call at random addresses, on one core of a Xeon server.
 
 | Regions | fault | protect | resize | move |
 |-:|-:|-:|-:|-:|
@@ -64,6 +64,8 @@ The regions are in a B+ tree. A fault takes time in the logarithm of their numbe
 | 1,000,000 | 250 | 350 | 400 | 440 |
 
 To time it yourself, run `stet build bench/main.stet -o tmp/bench && tmp/bench 1000 65536 1000000`.
+
+A region usually takes 80 to 100 bytes, and about 150 if removals have thinned the tree. While it runs, `move` takes about 50 more for each region that it moves. The map reuses memory after a removal but doesn't give it back, and a copy takes as much as the original. So a map that once had a million regions costs 100 MB for each fork, even when it has only one left.
 
 ## What's proved, and what's only tested
 Proved, for every map that you can make, and any addresses and sizes:
@@ -74,9 +76,9 @@ Proved, for every map that you can make, and any addresses and sizes:
 - **The guard gap.** No page that a fault or a `resize` adds to a stack is in the guard gap above another region. You can still place or move a stack there.
 - **Reading.** `region_at` finds the region that has an address, `regions` yields each one once and in order, and `region_count` counts them. None of them allocates, so none copies the map.
 - **The tree.** It stays in order, with every leaf at the same depth, and a search finds the right region. With h levels above its leaves, it has at least 2 × 4^h regions, unless h is 0.
-- **Nothing stops the program.** No call on a map panics or runs forever. That doesn't cover running out of memory, and the map sets no limit on its regions, so check `region_count()` if a guest mustn't use it all.
+- **Nothing stops the program.** No call on a map panics or runs forever. That doesn't cover running out of memory, and the map sets no limit on its regions, so if a guest mustn't use it all, limit each map's `region_count()` and the number of maps. A limit on the sum of their counts isn't enough, since a map keeps the memory of regions that are gone.
 
-The claims are at the top of each function in regionmap.stet. The terms that they use, such as what an address shows, are in core/terms.stet and at the end of core/regions.stet.
+The claims are at the top of each function in regionmap.stet. The terms that they use, such as what an address shows, are in core/terms.stet and at the end of core/regions.stet. That a call doesn't allocate is checked in this package's own build, and not again in your program or for JavaScript.
 
 Only tested:
 - Which reason a call gives when several are true, and the words of each error.
