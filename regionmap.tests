@@ -225,13 +225,13 @@ test "one piece of a stack keeps out of the guard gap above another" {
   expect protected.resize(0x40_0000, 0x4000, 0x5000) fails :guard_gap
 }
 
-test "a heap may be resized right up to a stack, which then overruns into it" {
-  var map = map_of([
-    region(0x10_0000, 0x1000, read_write, :zeros),
-    region(0x30_0000, 0x1000, read_write, :stack(0x10_0000)),
-  ])
+const heap_page: Region = region(0x10_0000, 0x1000, read_write, :zeros)
+const stack_page: Region = region(0x30_0000, 0x1000, read_write, :stack(0x10_0000))
 
-  map.resize(0x10_0000, 0x1000, 0x20_0000)
+test "a heap can't be resized right up to a stack, which can then still grow" {
+  var map = map_of([heap_page, stack_page])
+  expect map.resize(0x10_0000, 0x1000, 0x20_0000) fails :guard_gap
+  expect map.regions().list() == [heap_page, stack_page]
   expect map.fault(0x2f_fff8, :store)
-    == :supply(Page { start: 0x2f_f000, permissions: read_write, source: :zeros })
+    == :extend_stack(region(0x2f_f000, 0x1000, read_write, :stack(0xf_f000)))
 }
