@@ -70,6 +70,9 @@ pub type RegionMap { tree: Tree, pub readonly page_size: PageSize, pub readonly 
     @page_size == old @page_size and @guard_gap == old @guard_gap
   }
 
+  // Only a caller who chooses the address can put a page in the guard gap beneath a stack.
+  claim every pub method except [place, move] { @keeps_gaps_beneath_stacks(old self) }
+
 // Two neighboring addresses are in one region exactly when their permissions match and their
 // sources continue without a break.
 pub proof fn joins_exactly(map: RegionMap, lower: u64, upper: u64) {
@@ -161,7 +164,11 @@ pub fn RegionMap.fault(edit self, address: u64, access: Access) -> Fault {
   }
 
   fault = @decide(address, access)
-  if fault is :extend_stack(added) { _ = @fill(@tree.seek(added.first), added) }
+  if fault is :extend_stack(added) {
+    proof joins_what_is_next(self, added)
+    _ = @fill(@tree.seek(added.first), added)
+  }
+
   fault
 }
 
@@ -191,6 +198,7 @@ pub fn RegionMap.decide(self, address: u64, access: Access) -> Fault {
   claim if result is :extend_stack(added) {
     is_aligned(added.first, added.last, @page_size)
       and @tree.is_clear(added.first - @guard_gap, added.last)
+      and any stack: Region { @has(stack) and should_join(added, stack) }
   }
 
   page = faults.page_start(address, @page_size)

@@ -117,6 +117,22 @@ pub spec fn RegionMap.is_guarded_stack(self, end: Int) -> Bool {
   }
 }
 
+// Whether each byte that's new since `was` is more than a guard gap away from a stack that was the
+// next region above it, or else is a byte of that same stack.
+pub spec fn RegionMap.keeps_gaps_beneath_stacks(self, was: RegionMap) -> Bool {
+  every ours: u64 {
+    every stack: Region {
+      if @byte_at(ours) is some(byte)
+          and was.has(stack)
+          and stack.source is :stack(_)
+          and ours < stack.first
+          and was.is_free(ours, stack.first) {
+        stack.first - ours > @guard_gap or is_further(byte.source, stack.first - ours, stack.source)
+      }
+    }
+  }
+}
+
 // Whether the source of what ends at `end` has fewer than `count` more bytes.
 pub spec fn RegionMap.runs_out(self, end: Int, count: u64) -> Bool {
   @byte_at(end - 1) is some(top) and not top.source.reaches(count)
@@ -190,6 +206,25 @@ proof fn no_boundary_in_page(map: RegionMap, page: u64, address: u64) {
       not page < region.first <= address and not page <= region.last < address
     }
   }
+}
+
+// Free pages that would join the region above them show lower bytes of its source.
+proof fn joins_what_is_next(map: RegionMap, added: Region) {
+  require map.tree.is_clear(added.first, added.last)
+  require any upper: Region { map.has(upper) and should_join(added, upper) }
+
+  claim every ours: u64 {
+    every next: Region {
+      if added.byte_at(ours) is some(byte)
+          and map.has(next)
+          and ours < next.first
+          and map.is_free(ours, next.first) {
+        is_further(byte.source, next.first - ours, next.source)
+      }
+    }
+  }
+
+  prove map.byte_at(added.last + 1) is not none
 }
 
 proof fn boundary_moves(address: Int, from: u64, to: u64, page_size: PageSize) {

@@ -69,6 +69,20 @@ fn Model.is_guarded(self, page: Int, by_pages_below: Int) -> Bool {
   false
 }
 
+// The address at which the stack that has a page stops growing, which may be below 0.
+fn Model.stack_limit(self, page: Int) -> i128? {
+  entry = try @pages[page]
+  :stack(room) = entry.source else return none
+  i128(@address(page)) - room
+}
+
+// Whether growing the page `top` up to `end` would leave too little free beneath another stack.
+fn Model.crowds_stack(self, top: Int, end: Int) -> Bool {
+  free_pages = @pages[end..].find_where(entry => entry is not none) else return false
+  limit = @stack_limit(end + free_pages) else return false
+  i128(free_pages) * @page_size < @guard_gap and @stack_limit(top) != limit
+}
+
 pub fn Model.place(edit self, start: Int, count: Int, first: Entry, if_occupied: IfOccupied)
     fails Error {
   if shifted(first.source, i128(count) * @page_size - 1) is none { fail :offset_overflow }
@@ -108,6 +122,7 @@ pub fn Model.resize(edit self, start: Int, count: Int, new_count: Int) fails Err
   var bottom = end - 1
   while @continues(bottom) { bottom -= 1 }
   if top.source is :stack(_) and @is_guarded(end, by_pages_below: bottom) { fail :guard_gap }
+  if @crowds_stack(end - 1, start + new_count) { fail :guard_gap }
   source = shifted(top.source, @page_size) else fail :offset_overflow
   @place(end, new_count - count, Entry { ..top, source }, :reject)
 }

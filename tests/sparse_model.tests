@@ -83,6 +83,20 @@ fn SparseModel.is_guarded(self, address: i128, stack: Region) -> Bool {
   @regions().any(other => other != stack and 0 < address - other.last <= @guard_gap)
 }
 
+// The address at which a stack stops growing, which may be below 0.
+fn stack_limit(region: Region) -> i128? {
+  :stack(room) = region.source else return none
+  i128(region.first) - room
+}
+
+// Whether growing a region up to `end` would leave too little free beneath another stack.
+fn SparseModel.crowds_stack(self, growing: Region, end: i128) -> Bool {
+  regions = @regions()
+  next = regions.first_where(region => region.first >= end) else return false
+  limit = stack_limit(next) else return false
+  next.first - end < @guard_gap and stack_limit(growing) != limit
+}
+
 pub fn SparseModel.place(
   edit self,
   start: u64,
@@ -138,6 +152,7 @@ pub fn SparseModel.resize(edit self, start: u64, size: u64, new_size: u64) fails
   regions = @regions()
   top = regions.last_where(region => region.first < was.end) else panic("it was checked")
   if top.source is :stack(_) and @is_guarded(run.start, top) { fail :guard_gap }
+  if @crowds_stack(top, run.end) { fail :guard_gap }
   if shifted(top.source, run.end - 1 - top.first) is none { fail :offset_overflow }
   source = shifted(top.source, run.start - top.first) else panic("a later byte exists")
   @pieces.push(Piece { run, permissions: top.permissions, source })
