@@ -46,7 +46,7 @@ pub type Error =
   | occupied(u64)
   // This is the lowest address that had to be mapped, and isn't.
   | unmapped(u64)
-  // A stack would grow into the guard gap above another region.
+  // A stack would grow in the guard gap above a region, or a region into the gap beneath a stack.
   | guard_gap
 
 Error is Shown {
@@ -58,7 +58,7 @@ Error is Shown {
       :offset_overflow => "the source's offsets don't fit in 64 bits"
       :occupied(address) => "0x{address.hex(1)} is already mapped"
       :unmapped(address) => "0x{address.hex(1)} isn't mapped"
-      :guard_gap => "the stack would grow into the guard gap above another region"
+      :guard_gap => "growing would leave a stack closer than the guard gap to the region below it"
     }
   }
 }
@@ -91,7 +91,8 @@ pub proof fn stays_shallow(map: RegionMap) {
   is_balanced(map.tree)
 }
 
-// The guard gap is how many bytes above each region no stack may grow into. Its default is Linux's.
+// The guard gap is how many bytes above each region no stack may grow into, and how many `resize`
+// leaves free beneath a stack. Its default is Linux's.
 pub fn RegionMap.new(page_size: PageSize = 4096, guard_gap: u64 = 1 << 20) -> RegionMap {
   claim result.page_size == page_size and result.guard_gap == guard_gap
   claim every address: u64 { result.byte_at(address) is none }
@@ -316,12 +317,14 @@ pub fn RegionMap.protect(edit self, start: u64, size: u64, permissions: Permissi
 }
 
 // Changes the size of a run of pages, which all have to be mapped, and keeps its start. New pages
-// have to be free, and continue the last old one. To grow where there's no room, move it first.
+// have to be free, and continue the last old one. They can't be in the guard gap beneath a stack
+// that they're no part of. To grow where there's no room, move it first.
 pub fn RegionMap.resize(edit self, start: u64, size: u64, new_size: u64) fails Error {
   spec was = old self
   spec end = start + size
   spec new_end = start + new_size
-  spec is_guarded = new_size > size and was.is_guarded_stack(end)
+  spec is_guarded =
+    new_size > size and (was.is_guarded_stack(end) or was.crowds_stack(end, new_end))
   spec runs_out = new_size > size and was.runs_out(end, new_size - size)
 
   claim succeeds

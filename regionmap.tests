@@ -4,8 +4,8 @@ fn region(start: u64, size: u64, permissions: Permissions, source: Source) -> Re
   Region { first: start, last: start + (size - 1), permissions, source }
 }
 
-fn map_of(regions: [Region]) -> RegionMap {
-  var map = RegionMap.new()
+fn map_of(regions: [Region], guard_gap: u64 = 0x10_0000) -> RegionMap {
+  var map = RegionMap.new(guard_gap: guard_gap)
   for each in regions {
     map.place(each.first, each.last - each.first + 1, each.permissions, each.source)
   }
@@ -61,7 +61,7 @@ test message {
   :offset_overflow  => "the source's offsets don't fit in 64 bits"
   :occupied(0x2000) => "0x2000 is already mapped"
   :unmapped(0x2000) => "0x2000 isn't mapped"
-  :guard_gap        => "the stack would grow into the guard gap above another region"
+  :guard_gap        => "growing would leave a stack closer than the guard gap to the region below it"
 }
 
 test "protecting the middle of a region splits it, and undoing that joins it" {
@@ -234,4 +234,88 @@ test "a heap can't be resized right up to a stack, which can then still grow" {
   expect map.regions().list() == [heap_page, stack_page]
   expect map.fault(0x2f_fff8, :store)
     == :extend_stack(region(0x2f_f000, 0x1000, read_write, :stack(0xf_f000)))
+}
+
+test "a heap grows until exactly the guard gap is left, whatever its or the stack's permissions" {
+  heap = Region { ..heap_page, permissions: each(read_write, no_access) }
+  stack = Region { ..stack_page, permissions: each(read_write, no_access) }
+  var map = map_of([heap, stack])
+  expect map.resize(0x10_0000, 0x1000, 0x10_1000) fails :guard_gap
+  expect map.resize(0x10_0000, 0x1000, 0x20_1000) fails :occupied(0x30_0000)
+  map.resize(0x10_0000, 0x1000, 0x10_0000)
+  expect map.regions().list() == [Region { ..heap, last: 0x1f_ffff }, stack]
+}
+
+test "the gap is measured to where a stack begins now" {
+  var map = map_of([heap_page, region(0x30_0000, 0x1000, read_write, :stack(0x20_0000))])
+  expect map.fault(0x28_0000, :store) is :extend_stack(_)
+  expect map.resize(0x10_0000, 0x1000, 0x8_1000) fails :guard_gap
+  map.resize(0x10_0000, 0x1000, 0x8_0000)
+}
+
+test "a heap may grow right up to a region that lies between it and a stack" {
+  var map = map_of([heap_page, stack_page, region(0x2f_f000, 0x1000, no_access, :zeros)])
+  map.resize(0x10_0000, 0x1000, 0x1f_f000)
+  expect map.region_at(0x10_0000)?.last == 0x2f_efff
+}
+
+test "pages that were placed in the gap can't grow, but may keep their size or shrink" {
+  var map = map_of([stack_page, region(0x2f_0000, 0x2000, read_only, :file(3, 0))])
+  expect map.resize(0x2f_0000, 0x2000, 0x3000) fails :guard_gap
+  map.resize(0x2f_0000, 0x2000, 0x2000)
+  map.resize(0x2f_0000, 0x2000, 0x1000)
+  expect map.regions().list() == [region(0x2f_0000, 0x1000, read_only, :file(3, 0)), stack_page]
+}
+
+test "resizing refills a hole in a stack, even one whose limit is below address 0" {
+  stack = region(0x40_0000, 0x4000, read_write, :stack(each(0x1_0000, 0x80_0000)))
+  var map = map_of([stack])
+  map.remove(0x40_1000, 0x1000)
+  map.resize(0x40_0000, 0x1000, 0x2000)
+  expect map.regions().list() == [stack]
+}
+
+test "a stack can't be resized toward one with another limit" {
+  var map = map_of([
+    region(0x40_0000, 0x1000, read_write, :stack(0x1_0000)),
+    region(0x40_2000, 0x2000, read_write, :stack(0x1_0000)),
+  ])
+
+  expect map.resize(0x40_0000, 0x1000, 0x2000) fails :guard_gap
+}
+
+test "stacks with no limit are one stack, whatever their permissions" {
+  var map = map_of([
+    region(0x40_0000, 0x1000, each(read_write, no_access), :stack(0x40_0000)),
+    region(0x80_0000, 0x1000, read_write, :stack(0x80_0000)),
+  ])
+
+  map.resize(0x40_0000, 0x1000, 0x40_0000)
+  expect map.region_at(0x7f_ffff)?.first == 0x40_0000
+}
+
+test "a hole in a stack isn't refilled in the guard gap above another region" {
+  var map = map_of([
+    region(0x3f_0000, 0x1000, read_write, :zeros),
+    region(0x40_0000, 0x4000, read_write, :stack(0x1_0000)),
+  ])
+
+  map.remove(0x40_1000, 0x1000)
+  expect map.resize(0x40_0000, 0x1000, 0x2000) fails :guard_gap
+}
+
+test "a guard gap of 0 keeps nothing free beneath a stack, and one of 1 keeps a page" {
+  var no_gap = map_of([heap_page, stack_page], guard_gap: 0)
+  no_gap.resize(0x10_0000, 0x1000, 0x20_0000)
+
+  var one_byte = map_of([heap_page, stack_page], guard_gap: 1)
+  expect one_byte.resize(0x10_0000, 0x1000, 0x20_0000) fails :guard_gap
+  one_byte.resize(0x10_0000, 0x1000, 0x1f_f000)
+}
+
+test "the gap is reported after a bad range or a hole, and before running out of offsets" {
+  var map = map_of([region(0x2f_0000, 0x1000, read_only, :file(3, top_page)), stack_page])
+  expect map.resize(0x2f_0000, 0x1000, 0x2001) fails :unaligned(0x2001)
+  expect map.resize(0x2e_f000, 0x2000, 0x3000) fails :unmapped(0x2e_f000)
+  expect map.resize(0x2f_0000, 0x1000, 0x2000) fails :guard_gap
 }

@@ -118,7 +118,7 @@ fn with_permissions(region: Region, permissions: Permissions) -> Region {
 fn RegionMap.grow_into(edit self, span: Span) fails Error {
   spec was = old self
   spec end = span.last + 1
-  spec is_guarded = was.is_guarded_stack(span.first)
+  spec is_guarded = was.is_guarded_stack(span.first) or was.crowds_stack(span.first, end)
   spec runs_out = span.first > 0 and was.runs_out(span.first, end - span.first)
 
   proved require is_aligned(span.first, span.last, @page_size)
@@ -158,7 +158,30 @@ fn RegionMap.grow_into(edit self, span: Span) fails Error {
     if faults.is_guarded(span.first, below, @guard_gap) { fail :guard_gap }
   }
 
+  if @is_near_other_stack(hole, span, region) { fail :guard_gap }
   _ = @fill(hole, region.continued_to(span.last) else fail :offset_overflow)
+}
+
+// Whether a free span reaches into the guard gap beneath a stack that `growing` is no part of.
+fn RegionMap.is_near_other_stack(self, hole: Cursor, span: Span, growing: Region) -> Bool {
+  proved require @tree.is_first_from(hole, span.first) and @tree.is_clear(span.first, span.last)
+  proved require @has(growing) and growing.last + 1 == span.first
+
+  claim result == @crowds_stack(span.first, span.last + 1)
+
+  above = @tree.get(hole) else return false
+  prove @byte_at(growing.last) == growing.byte_at(growing.last)
+  prove @is_free(span.first, above.first) and @byte_at(above.first) is not none
+  above.source is :stack(_)
+    and above.first - span.last <= @guard_gap
+    and not is_same_stack(growing, above)
+}
+
+// Two regions are pieces of one stack if they have the same limit, which may be below address 0.
+fn is_same_stack(a: Region, b: Region) -> Bool {
+  a.source is :stack(a_room)
+    and b.source is :stack(b_room)
+    and i128(a.first) - a_room == i128(b.first) - b_room
 }
 
 // The regions that a move will put in its target.

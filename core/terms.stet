@@ -117,6 +117,18 @@ pub spec fn RegionMap.is_guarded_stack(self, end: Int) -> Bool {
   }
 }
 
+// Whether growing what ends at `end` up to `new_end` would leave less than the guard gap free
+// beneath the next region, and that's a stack that it's no part of.
+pub spec fn RegionMap.crowds_stack(self, end: Int, new_end: Int) -> Bool {
+  @byte_at(end - 1) is some(top) and any stack: Region {
+    @has(stack)
+      and stack.source is :stack(_)
+      and new_end <= stack.first < new_end + @guard_gap
+      and @is_free(end, stack.first)
+      and not is_further(top.source, stack.first - (end - 1), stack.source)
+  }
+}
+
 // Whether each byte that's new since `was` is more than a guard gap away from a stack that was the
 // next region above it, or else is a byte of that same stack.
 pub spec fn RegionMap.keeps_gaps_beneath_stacks(self, was: RegionMap) -> Bool {

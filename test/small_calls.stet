@@ -65,6 +65,11 @@ fn check_changes(edit map: RegionMap) {
     map.resize(start, 6 * page, 4 * page)
   })
 
+  check_quick("resize up to the next stack", start => {
+    map.resize(start, 4 * page, 16 * page) catch :guard_gap { return }
+    panic("expected that the guard gap is kept")
+  })
+
   check_quick("move", start => {
     map.move(start, 2 * page, to: start + 5 * page)
     map.move(start + 5 * page, 2 * page, to: start)
