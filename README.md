@@ -54,6 +54,13 @@ The first five fail with an `Error` that says why, and then nothing has changed.
 
 A fault in a hole is only put down to a stack that's the next region above it. If that stack's room reaches address 0, a null pointer extends it too, so place a `no_access` page there.
 
+## The guard gap beneath a stack
+A `resize` that grows fails with `:guard_gap` if the next region above its new pages is a stack, and fewer free bytes than the guard gap would be left beneath that stack's first address. That holds for any source and any permissions, except that a piece of a stack may grow toward another piece of the same stack, to refill a hole. It also fails that way if a stack's new pages would be in the guard gap above the region below them, even when they refill a hole.
+
+Two pieces are the same stack if they have the same limit, which is their start address less their room. So all stacks whose room is their start address count as one. To tell them apart and still set no limit, add a different number to each one's room.
+
+Shrinking, or keeping the size, is never rejected for the gap. `place` and `move` don't look at it, so if you put pages just beneath a stack, an overrun lands in them.
+
 ## Speed and memory
 The regions are in a B+ tree. A fault takes time in the logarithm of their number, and any other change also takes time for each region in the pages that it names, even if it's rejected. So to grow a run of many regions, give `resize` just its last page. These are nanoseconds a call at random addresses, on one core of a Xeon server.
 
@@ -73,7 +80,7 @@ Proved, for every map that you can make, and any addresses and sizes:
 - **What a call leaves.** After `place`, `remove`, `protect`, `resize` or `move`, each address that it named has the permissions and shows the source byte that it should, and every other address is as it was. So splitting, joining or moving a region never changes which byte it shows.
 - **When a call succeeds.** Each of those five succeeds exactly when its request is valid. Otherwise it gives a true reason, and changes nothing.
 - **Faults.** `decide` gives the page's source and offset, the stack extension or the refusal that the map's regions call for, and never allocates. `fault` gives the same answer, adds just the extension that it reports, and otherwise changes nothing.
-- **The guard gap.** No page that a fault or a `resize` adds to a stack is in the guard gap above another region. You can still place or move a stack there.
+- **The guard gap.** No page that a fault or a `resize` adds to a stack is in the guard gap above another region. No page that either adds is in the guard gap beneath a stack that's the next region above it, unless it's a page of that same stack. You can still place or move pages into either gap.
 - **Reading.** `region_at` finds the region that has an address, `regions` yields each one once and in order, and `region_count` counts them. None of them allocates, so none copies the map.
 - **The tree.** It stays in order, with every leaf at the same depth, and a search finds the right region. With h levels above its leaves, it has at least 2 × 4^h regions, unless h is 0.
 - **Nothing stops the program.** No call on a map panics or runs forever. That doesn't cover running out of memory, and the map sets no limit on its regions, so if a guest mustn't use it all, limit each map's `region_count()` and the number of maps. A limit on the sum of their counts isn't enough, since a map keeps the memory of regions that are gone.

@@ -294,6 +294,16 @@ test "stacks with no limit are one stack, whatever their permissions" {
   expect map.region_at(0x7f_ffff)?.first == 0x40_0000
 }
 
+test "stacks with no limit are told apart by giving one more room" {
+  var map = map_of([
+    region(0x40_0000, 0x1000, read_write, :stack(0x40_0001)),
+    region(0x80_0000, 0x1000, read_write, :stack(0x80_0000)),
+  ])
+
+  expect map.resize(0x40_0000, 0x1000, 0x40_0000) fails :guard_gap
+  expect map.decide(0, :store) is :extend_stack(_)
+}
+
 test "a hole in a stack isn't refilled in the guard gap above another region" {
   var map = map_of([
     region(0x3f_0000, 0x1000, read_write, :zeros),
