@@ -80,7 +80,7 @@ Proved, for every map that you can make, and any addresses and sizes:
 - **What a call leaves.** After `place`, `remove`, `protect`, `resize` or `move`, each address that it named has the permissions and shows the source byte that it should, and every other address is as it was. So splitting, joining or moving a region never changes which byte it shows.
 - **When a call succeeds.** Each of those five succeeds exactly when its request is valid. Otherwise it gives a true reason, and changes nothing.
 - **Faults.** `decide` gives the page's source and offset, the stack extension or the refusal that the map's regions call for, and never allocates. `fault` gives the same answer, adds just the extension that it reports, and otherwise changes nothing.
-- **The guard gap.** No page that a fault or a `resize` adds to a stack is in the guard gap above another region. No page that either adds is in the guard gap beneath a stack that's the next region above it, unless it's a page of that same stack. You can still place or move pages into either gap.
+- **The guard gap.** No page that a fault or a `resize` adds to a stack is in the guard gap above another region. No page that either adds is in the guard gap beneath a stack that's the next region above it, unless it's a page of that same stack. `resize` gives `:guard_gap` only for the two causes above. You can still place or move pages into either gap.
 - **Reading.** `region_at` finds the region that has an address, `regions` yields each one once and in order, and `region_count` counts them. None of them allocates, so none copies the map.
 - **The tree.** It stays in order, with every leaf at the same depth, and a search finds the right region. With h levels above its leaves, it has at least 2 × 4^h regions, unless h is 0.
 - **Nothing stops the program.** No call on a map panics or runs forever. That doesn't cover running out of memory, and the map sets no limit on its regions, so if a guest mustn't use it all, limit each map's `region_count()` and the number of maps. A limit on the sum of their counts isn't enough, since a map keeps the memory of regions that are gone.
