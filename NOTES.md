@@ -1,30 +1,34 @@
 # Notes
 
 ## Open questions
-- **Should two stacks with no limit count as one stack?** Taken as yes, since the same limit is what makes pieces one stack, and a stack whose room is its start address has the limit 0. So `resize` may grow one right up to the other, and an overrun of the upper one then lands in the lower. README.md says how to give them different limits. The alternative is a number for each stack, as a file has.
+None.
 
 ## Rules that must always hold
-1. An address belongs to at most one region, and a call changes only the addresses that it names.
+1. An address belongs to at most one region, and a call changes only the addresses that it names or chooses.
 2. Neighboring regions are joined exactly when their permissions match and their sources continue without a break.
 3. Splitting, joining, protecting, resizing or moving a region never changes which source byte each of its bytes shows.
 4. A stack never grows into the guard gap above another region.
 5. A fault is given the page that belongs at its address if the permissions allow the access, and otherwise the true reason why not.
 6. A call that is rejected, or a fault that is refused, changes nothing.
 7. The tree stays balanced, so a fault is quick however many regions there are, and whatever order they came in.
-8. No address or size makes a call on a map panic or run forever, since an emulator passes them on from its guest.
+8. No address, size, window or alignment makes a call on a map panic or run forever, since an emulator passes them on from its guest.
 9. No page that a `resize` adds lies within the guard gap beneath a stack that's the next region above it, unless it's a page of that same stack.
+10. `place_anywhere` and `resize_anywhere` never take a stack's room. After one, every fault that would have extended a stack still extends it by the same pages, and a stack just placed has the space to grow to its limit.
+11. A search gives the highest or lowest start that fits, and fails for space only if none does, whatever calls came before.
 
 ## Other rules
 - A size of zero is rejected, even as `resize`'s new size, and a size is never rounded up to a page.
 - A call that is wrong in several ways reports a bad address or size first, and an unmapped page before an occupied one. `resize` reports `:guard_gap` after all of those, and before `:offset_overflow`.
+- `:bad_alignment` comes just after a bad address or size, even when nothing needs searching, and `:no_space` ranks where `:occupied` does.
 - A file offset or a stack's room needn't be a multiple of the page size. A call is rejected if some byte's offset or room wouldn't fit in 64 bits.
-- `protect`, `resize` and `move` may span several regions, but are rejected if any page that they name is unmapped.
+- `protect`, `resize`, `resize_anywhere` and `move` may span several regions, but are rejected if any page that they name is unmapped.
 - A stack's limit moves with it, and any piece of a stack with a hole beneath it can grow, down to that limit or to the guard gap above the next region.
 - In a hole, the limit is looked at first, then the guard gap, and then the permissions.
 
 The owner has settled these:
 - A stack is a source of its own. It shows zeros, but never joins a region of zeros.
 - Every region has a guard gap above it that a stack won't grow into, by a fault or a `resize`, even one with no permissions or a lower piece of the same stack. So a fault doesn't refill a small hole in a stack.
+- Stacks with the same limit are one stack, even those with no limit.
 - Stacks have no lowest address besides their own limit.
 - A fault past the end of a file is the caller's to judge. The map doesn't know how long a file is, and yields the offset.
 - A map doesn't limit its regions or give memory back, and README.md has to say what that costs.
