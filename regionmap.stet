@@ -97,7 +97,7 @@ pub fn RegionMap.new(page_size: PageSize = 4096, guard_gap: u64 = 1 << 20) -> Re
   claim result.page_size == page_size and result.guard_gap == guard_gap
   claim every address: u64 { result.byte_at(address) is none }
 
-  RegionMap { tree: Tree.new(), page_size, guard_gap }
+  RegionMap { tree: Tree.new(guard_gap), page_size, guard_gap }
 }
 
 pub fn RegionMap.region_count(self) -> Int {

@@ -1,15 +1,24 @@
 import random
-import ./core/regions { Permissions, last_address }
+import ./core/regions { Permissions, Source, last_address }
 
-// Region n has ten addresses to itself, of which it uses the first `size`.
+const gap: u64 = 2
+
+// Region n has ten addresses to itself, of which it uses the first `size`. Every third is a stack.
 fn numbered(n: Int, size: Int = 5) -> Region {
   first = u64(10 * n)
-  Region { first, last: first + u64(size - 1), permissions: Permissions {}, source: :zeros }
+  source: Source = if n % 3 == 0 { :stack(u64(n % 40)) } else { :zeros }
+  Region { first, last: first + u64(size - 1), permissions: Permissions {}, source }
 }
 
 fn Tree.add(edit self, region: Region) {
   at = @insert(@seek(region.first), region)
   expect @get(at) == region
+}
+
+// How many bytes are spare beneath the region at a position in a list.
+fn spare_beneath(regions: [Region], at: Int) -> u64 {
+  free = regions[at].first - if at == 0 { 0 } else { regions[at - 1].last + 1 }
+  if regions[at].source is :stack(room) { free.saturating_sub(room + gap) } else { free }
 }
 
 // Checks the tree's shape, that it has just these regions, and that each way of finding them works.
@@ -24,12 +33,16 @@ fn Tree.expect_holds(self, regions: [Region]) {
       expect node.entries.size >= if depth > 0 { width / 4 } else if node.is_leaf { 0 } else { 2 }
       expect node.previous == level.get(i - 1) and node.next == level.get(i + 1)
       expect node.entries.keys[node.entries.size..].all(key => key == last_address)
+      expect node.entries.spares[node.entries.size..].all(spare => spare == 0)
       for slot, item in node.entries.items[..node.entries.size] {
         if node.is_leaf {
           expect node.entries.keys[slot] == @regions.items[item].last
+          expect node.entries.spares[slot] == spare_beneath(regions, below.size)
         } else {
           expect node.entries.keys[slot] == @index.nodes.items[item].entries.highest()
             and @index.nodes.items[item].parent == id
+          expect @index.unreported == item
+            or @index.nodes.items[item].entries.spares.max() == node.entries.spares[slot]
         }
 
         below.push(item)
@@ -70,7 +83,7 @@ fn numbers(count: Size, order: Order) -> List<Int> {
 }
 
 fn tree_of(count: Size, order: Order) -> Tree {
-  var tree = Tree.new()
+  var tree = Tree.new(gap)
   for n in numbers(count, order) { tree.add(numbered(n)) }
   tree
 }
@@ -104,7 +117,7 @@ test "the tree stays balanced as it's emptied in any order" {
 
 // Runs of neighbors fill some nodes while they drain others, which is what makes siblings share.
 test "the tree stays sound as runs of regions come and go" (seed: u32) {
-  var rng = random.new(seed), tree = Tree.new(), present = List.filled(1000, false)
+  var rng = random.new(seed), tree = Tree.new(gap), present = List.filled(1000, false)
   for _ in 0..30 {
     start = rng.below(1000)
     adds = rng.chance(0.6)

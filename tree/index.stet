@@ -6,8 +6,9 @@ part of tree
 // one region over and over doesn't split and merge a node each time.
 const min_size = width / 4
 
-// In a leaf, an item is the id of a region and its key is that region's last address. In a branch,
-// an item is the id of a node and its key is the highest key in that node.
+// In a leaf, an item is the id of a region, its key is that region's last address, and its spare is
+// how many bytes are spare in the hole beneath it. In a branch, an item is the id of a node, and
+// has the highest key and the largest spare in that node.
 type Node {
   entries: Entries = Entries.new(),
   is_leaf: Bool,
@@ -31,6 +32,8 @@ type Index {
   height: Height = 0,
   // No key is above this, and unless the tree is empty, it's the highest key.
   highest: u64 = 0,
+  // The one leaf whose parent may not know its largest spare. tree/spares.stet says why.
+  unreported: Id? = none,
 }
 
 fn Index.new() -> Index {
@@ -59,9 +62,7 @@ fn Index.seek(self, key: u64) -> Cursor {
     slot = branch.slot_for(key)
     proof read_slot(branch, slot)
     id = branch.items[slot]
-
-    // A node's keys and items are in different cache lines, and this waits for them together.
-    @nodes.items.prefetch(id)
+    @nodes.items[id].entries.prefetch()
   }
 
   slot = @nodes.items[id].entries.slot_for(key)
@@ -179,7 +180,7 @@ fn Index.set_key(edit self, at: Cursor, key: u64) {
   if at.slot == @nodes.items[at.node].entries.size - 1 { @report_highest(at.node) }
 }
 
-fn Index.insert(edit self, wanted: Cursor, key: u64, item: Id) -> Cursor {
+fn Index.insert(edit self, wanted: Cursor, key: u64, item: Id, spare: u64) -> Cursor {
   proved require @is_valid() and @is_first_from(wanted, key) and key < @key_at(wanted)
 
   claim @is_valid() and @owns(result) and @key_at(result) == key
@@ -187,18 +188,20 @@ fn Index.insert(edit self, wanted: Cursor, key: u64, item: Id) -> Cursor {
 
   var at = wanted
   if @nodes.items[at.node].entries.size == width {
+    @report_spares()
     @make_room_above(at.node, @height)
     @split(at.node)
     at = @seek(key)
     proof same_leaf_overlaps(old self, wanted, self, at, key)
   }
 
-  @put(at, key, item)
+  @turn_to(at.node)
+  @put(at, key, item, spare)
   at
 }
 
 // Adds an item to a leaf that has room for it.
-fn Index.put(edit self, at: Cursor, key: u64, item: Id) {
+fn Index.put(edit self, at: Cursor, key: u64, item: Id, spare: u64) {
   proved require @is_valid() and @is_first_from(at, key) and key < @key_at(at)
   proved require @entries(at.node).size < width
 
@@ -206,7 +209,7 @@ fn Index.put(edit self, at: Cursor, key: u64, item: Id) {
   claim @is_edit_of(old self, added: (key, item), removed: none)
 
   proof read_leaves(self)
-  @nodes.items[at.node].entries.insert(at.slot, key, item)
+  @nodes.items[at.node].entries.insert(at.slot, key, item, spare)
   proof {
     leaf_change_keeps_links(old self, self, at.node)
     leaf_change_keeps_others(old self, self, at.node)
@@ -222,9 +225,11 @@ fn Index.remove(edit self, at: Cursor) -> Cursor {
   claim @is_edit_of(old self, added: none, removed: (old self).key_at(at))
 
   key = @nodes.items[at.node].entries.keys[at.slot]
+  @turn_to(at.node)
   @take_out(at)
   proof read_leaf(self, at.node)
   if @nodes.items[at.node].entries.size >= min_size or @height == 0 { return @settled(at) }
+  @report_spares()
   @rebalance(at.node)
   @seek(key)
 }

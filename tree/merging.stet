@@ -71,6 +71,8 @@ fn Index.even_out(edit self, left: Id, right: Id, parent: Id, slot: Int) {
   prove identical(@entries(parent), was.entries(parent))
 
   @nodes.items[parent].entries.set_key(slot, @nodes.items[left].entries.highest())
+  @nodes.items[parent].entries.set_spare(slot, @nodes.items[left].entries.most_spare())
+  @nodes.items[parent].entries.set_spare(slot + 1, @nodes.items[right].entries.most_spare())
   @nodes.items[left].key = proof_only(@nodes.items[left].entries.highest())
 
   prove identical(@entries(left), shared.entries(left))
@@ -110,6 +112,7 @@ fn Index.merge(edit self, left: Id, right: Id, parent: Id, slot: Int) {
 
   @nodes.items[parent].entries.remove(slot + 1)
   @nodes.items[parent].entries.set_key(slot, @nodes.items[left].entries.highest())
+  @nodes.items[parent].entries.set_spare(slot, @nodes.items[left].entries.most_spare())
   @nodes.items[left].key = proof_only(@nodes.items[left].entries.highest())
   next = @nodes.items[right].next
   @nodes.items[left].next = next

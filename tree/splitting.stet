@@ -62,7 +62,9 @@ fn Index.split(edit self, left: Id) {
   prove slot == 0 or @entries(parent).keys[slot - 1] < @entries(left).lowest()
 
   @nodes.items[parent].entries.set_key(slot, @nodes.items[left].entries.highest())
-  @nodes.items[parent].entries.insert(slot + 1, @nodes.items[right].entries.highest(), right)
+  @nodes.items[parent].entries.set_spare(slot, @nodes.items[left].entries.most_spare())
+  (key, spare) = (@nodes.items[right].entries.highest(), @nodes.items[right].entries.most_spare())
+  @nodes.items[parent].entries.insert(slot + 1, key, right, spare)
   @nodes.items[left].key = proof_only(@nodes.items[left].entries.highest())
   if @nodes.items[left].next is some(next) { @nodes.items[next].previous = right }
   @nodes.items[left].next = right
@@ -87,7 +89,7 @@ fn Index.add_root(edit self) {
   child = @root
   @root =
     @nodes.add(Node { is_leaf: false, level: proof_only(@height + 1), key: proof_only(@highest) })
-  @nodes.items[@root].entries.insert(0, @highest, child)
+  @nodes.items[@root].entries.insert(0, @highest, child, @nodes.items[child].entries.most_spare())
   @nodes.items[child].parent = @root
   @height += 1
 }
