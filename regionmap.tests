@@ -62,6 +62,8 @@ test message {
   :occupied(0x2000) => "0x2000 is already mapped"
   :unmapped(0x2000) => "0x2000 isn't mapped"
   :guard_gap        => "growing would leave a stack closer than the guard gap to the region below it"
+  :bad_alignment(3) => "the alignment 0x3 isn't a power of two"
+  :no_space         => "there's no space for the pages in the window"
 }
 
 test "protecting the middle of a region splits it, and undoing that joins it" {

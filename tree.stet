@@ -11,10 +11,11 @@
 // were `pub`, every program that imports the package would have to prove the whole tree again.
 
 part tree/index, tree/splitting, tree/merging, tree/regrouping, tree/shape, tree/balance
-part tree/spares
+part tree/spares, tree/finding
 
 import ./arena { Arena, Id }
 import ./entries { Entries, have_the_same, keep_their_bounds, read_ends, read_slot, width }
+import ./core/holes { Direction, Hole, spare_end, spare_size }
 import ./core/regions { Region }
 
 internal type Tree {
@@ -93,22 +94,24 @@ fn Tree.hole_start(self, at: Cursor) -> i128 {
   proved require @owns(at)
 
   below = @index.before(at) else return 0
-  i128(@index.nodes.items[below.node].entries.keys[below.slot]) + 1
+  i128(@index.key_of(below)) + 1
 }
 
-// Where the spare bytes beneath a region end. A stack keeps its room, and a guard gap below that.
-fn spare_end(region: Region, guard_gap: u64) -> i128 {
-  :stack(room) = region.source else return region.first
-  i128(region.first) - room - guard_gap
+// The spare bytes between a cursor and the region before it.
+internal fn Tree.hole_before(self, at: Cursor) -> Hole {
+  proved require @owns(at)
+
+  end = if @get(at) is some(above) { spare_end(above, @guard_gap) } else { i128(1) << 64 }
+  Hole { start: @hole_start(at), end }
 }
 
-// How many bytes are spare in a hole that runs from `start` up to a region.
-fn spare_size(start: i128, above: Region, guard_gap: u64) -> u64 {
-  require start >= 0
-
-  end = spare_end(above, guard_gap)
-  if end > start { u64(end - start) } else { 0 }
+// Finds the nearest region with at least `size` bytes spare beneath it, among those that end at
+// `from` or further in that direction.
+internal fn Tree.find_spare(self, from: u64, size: i128, direction: Direction) -> Cursor? {
+  @index.find_spare(from, size, direction)
 }
+
+internal fn Tree.end(self) -> Cursor { @index.end() }
 
 // Records that the hole before a cursor now begins at `start`. The one at the end has no record.
 fn Index.measure_hole(edit self, at: Cursor, start: i128, regions: [Region], guard_gap: u64) {

@@ -19,6 +19,12 @@ fn Span.above(self, address: u64) -> Span? {
   if address < @last { Span { first: address + 1, last: @last } } else { none }
 }
 
+fn Span.below(self, address: u64) -> Span? {
+  require address <= @last
+
+  if address > @first { Span { first: @first, last: address - 1 } } else { none }
+}
+
 // What's left of this span without another of the same size, which can only cover one end of it.
 fn Span.outside(self, other: Span) -> Span? {
   require @last - @first == other.last - other.first

@@ -1,7 +1,7 @@
 // A slow, plain version of the map, which has no regions and no tree: just a list that says what
 // each page shows. It calls none of the package's code, and its arithmetic is too wide to overflow.
 
-import regionmap { Access, Error, Fault, IfOccupied, Page, Permissions, Region, Source }
+import regionmap { Access, Error, Fault, IfOccupied, Page, Permissions, Region, Search, Source }
 
 pub data Entry { permissions: Permissions, source: Source }
 
@@ -13,6 +13,14 @@ pub fn Model.address(self, page: Int) -> u64 { @base + u64(page) * @page_size }
 pub fn error_of(call: fn() fails Error) -> Error? {
   call() catch error { return error }
   none
+}
+
+// How a call that chooses an address ended.
+pub type Choice = chose(u64) | failed(Error)
+
+pub fn choice_of(call: fn() -> u64 fails Error) -> Choice {
+  start = call() catch error { return :failed(error) }
+  :chose(start)
 }
 
 // The byte that lies some way after (or before) another in its source, if there is one.
@@ -153,4 +161,35 @@ fn Model.grow_stack_to(edit self, page: Int, access: Access) -> Fault {
   @place(page, count, Entry { permissions, source: bottom }, :reject) catch _ { panic("it's free") }
   last = @address(page + count) - 1
   :extend_stack(Region { first: @address(page), last, permissions, source: bottom })
+}
+
+// For each page, whether it's spare and wholly inside the window.
+fn Model.usable_pages(self, search: Search) -> List<Bool> {
+  var usable = List.filled(@pages.size, false), limit_above: i128? = none
+  for page, entry in reverse @pages {
+    if entry is not none {
+      limit_above = @stack_limit(page)
+      continue
+    }
+
+    last = @address(page) + (@page_size - 1)
+    is_kept = limit_above is some(limit) and last >= limit - @guard_gap
+    usable[page] = not is_kept and search.lowest <= @address(page) and last <= search.highest
+  }
+
+  usable
+}
+
+// The window has to be within the model's pages, and the alignment a power of two.
+pub fn Model.find(self, count: Int, search: Search) -> Int fails Error {
+  usable = @usable_pages(search)
+  var starts = List<Int>()
+  for page in 0..=@pages.size - count {
+    if usable[page..page + count].all(is_usable => is_usable)
+        and @address(page) % search.alignment == 0 {
+      starts.push(page)
+    }
+  }
+
+  (if search.direction is :from_top { starts.max() } else { starts.min() }) else fail :no_space
 }

@@ -1,8 +1,8 @@
 // Makes the same random calls on the map and on the model, and compares all that can be seen.
 
 import random { Rng }
-import regionmap { Access, Error, IfOccupied, Permissions, RegionMap, Source }
-import ./model { Entry, Model, error_of }
+import regionmap { Access, Direction, Error, IfOccupied, Permissions, RegionMap, Search, Source }
+import ./model { Entry, Model, choice_of, error_of }
 
 type Trial { map: RegionMap, model: Model, rng: Rng, longest_run: Int }
 
@@ -49,6 +49,26 @@ fn Trial.any_source(edit self, page: Int) -> Source {
 
 fn Trial.any_policy(edit self) -> IfOccupied {
   if @rng.chance(0.5) { :reject } else { :replace }
+}
+
+fn Trial.any_address(edit self) -> u64 {
+  @model.base + u64(@rng.below(Int(@bytes(@model.pages.size))))
+}
+
+fn Trial.any_search(edit self) -> Search {
+  last = @model.base + (@bytes(@model.pages.size) - 1)
+  Search {
+    lowest: if @rng.chance(0.5) { @model.base } else { @any_address() },
+    highest: if @rng.chance(0.5) { last } else { @any_address() },
+    alignment: if @rng.chance(0.5) { 1 } else { @model.page_size << @rng.below(6) },
+    direction: Direction.all[@rng.below(2)],
+  }
+}
+
+fn Trial.find(edit self) {
+  (count, search) = (@any_count(0) + @rng.below(4), @any_search())
+  expected = choice_of(() => @model.address(@model.find(count, search)))
+  expect choice_of(() => @map.find(@bytes(count), search)) == expected
 }
 
 fn Trial.place(edit self, page: Int, count: Int) {
@@ -104,13 +124,15 @@ fn Trial.make_any_call(edit self) {
     4 | 5 => @fault(page)
     else => @place(page, count)
   }
+
+  @find()
 }
 
 fn Trial.compare(edit self) {
   regions = @model.regions()
   expect @map.regions().list() == regions and @map.region_count() == regions.size
 
-  address = @model.base + u64(@rng.below(Int(@bytes(@model.pages.size))))
+  address = @any_address()
   from_there = regions.filter(region => region.last >= address)
   expect @map.regions(address).list() == from_there
   expect @map.region_at(address) == from_there.filter(region => region.first <= address).first()

@@ -2,7 +2,7 @@
 // pieces in no order, cuts them wherever a call begins or ends, and joins them only when it's read.
 // It takes any numbers at all, and calls none of the package's code.
 
-import regionmap { Access, Error, Fault, IfOccupied, Page, Permissions, Region, Source }
+import regionmap { Access, Error, Fault, IfOccupied, Page, Permissions, Region, Search, Source }
 import ./model { is_allowed, shifted }
 
 const address_count: i128 = i128(u64.max_value()) + 1
@@ -180,4 +180,46 @@ pub fn SparseModel.fault(edit self, address: u64, access: Access) -> Fault {
 
   @pieces.push(Piece { run: Run { start: page, end: region.first }, permissions, source })
   :extend_stack(Region { first: u64(page), last: region.first - 1, permissions, source })
+}
+
+// The longest runs of pages that are spare and wholly inside the window.
+fn SparseModel.usable_runs(self, search: Search) -> List<Run> {
+  var runs = List<Run>(), start: i128 = 0
+  for region in @regions() {
+    end = if stack_limit(region) is some(limit) {
+      max(limit - @guard_gap, 0)
+    } else {
+      i128(region.first)
+    }
+
+    runs.push(Run { start, end })
+    start = i128(region.last) + 1
+  }
+
+  runs.push(Run { start, end: address_count })
+  runs.map(run => Run {
+    start: rounded_up(max(run.start, search.lowest), @page_size),
+    end: min(run.end, i128(search.highest) + 1) / @page_size * @page_size,
+  })
+}
+
+fn rounded_up(number: i128, step: i128) -> i128 { (number + step - 1) / step * step }
+
+fn SparseModel.check_search(self, size: u64, search: Search) fails Error {
+  _ = @run(0, size)
+  if search.alignment.count_ones() != 1 { fail :bad_alignment(search.alignment) }
+}
+
+pub fn SparseModel.find(self, size: u64, search: Search) -> u64 fails Error {
+  @check_search(size, search)
+  step = max(@page_size, search.alignment)
+  var starts = List<u64>()
+  for run in @usable_runs(search) {
+    (low, high) = (run.start, run.end - size)
+    for start in [rounded_up(low, step), high / step * step] {
+      if low <= start <= high { starts.push(u64(start)) }
+    }
+  }
+
+  (if search.direction is :from_top { starts.max() } else { starts.min() }) else fail :no_space
 }

@@ -115,6 +115,12 @@ fn Index.item_at(self, at: Cursor) -> Id {
   @nodes.items[at.node].entries.items[at.slot]
 }
 
+fn Index.key_of(self, at: Cursor) -> u64 {
+  proved require @owns(at) and @key_at(at) < 1 << 64
+
+  @nodes.items[at.node].entries.keys[at.slot]
+}
+
 fn Index.after(self, at: Cursor) -> Cursor {
   proved require @is_searchable() and @owns(at) and @key_at(at) < 1 << 64
 

@@ -1,0 +1,41 @@
+// Which bytes of a hole are spare, and where a search would put pages in them.
+
+import ./faults { PageSize, page_start }
+import ./regions { Region }
+
+// From the top, a search gives the highest start that fits, and from the bottom the lowest.
+pub type Direction = from_top | from_bottom
+
+// Whether going this way from one address reaches another, or is already there.
+pub fn Direction.leads(self, from: u64, to: u64) -> Bool {
+  if self is :from_top { to <= from } else { from <= to }
+}
+
+// The spare bytes from `start` up to, but not including, `end`. There are none unless `end` is the
+// higher, and it needn't be at the edge of a page.
+pub data Hole { start: i128, end: i128 }
+
+// Where the spare bytes beneath a region end. A stack keeps its room, and a guard gap below that.
+pub fn spare_end(region: Region, guard_gap: u64) -> i128 {
+  :stack(room) = region.source else return region.first
+  i128(region.first) - room - guard_gap
+}
+
+// How many bytes are spare in a hole that runs from `start` up to a region.
+pub fn spare_size(start: i128, above: Region, guard_gap: u64) -> u64 {
+  require start >= 0
+
+  end = spare_end(above, guard_gap)
+  if end > start { u64(end - start) } else { 0 }
+}
+
+// What a search is looking for. Its alignment is at least a page.
+pub data Need { size: u64, alignment: PageSize, direction: Direction }
+
+// The best start in a hole, using only the addresses from `lowest` to `highest`.
+pub fn Need.fit_in(self, hole: Hole, lowest: u64, highest: u64) -> u64? {
+  bottom = try u64.of(max(hole.start, lowest))
+  top = page_start(try u64.of(min(hole.end, i128(highest) + 1) - @size), @alignment)
+  if top < bottom { return none }
+  if @direction is :from_top { top } else { top - page_start(top - bottom, @alignment) }
+}

@@ -1,0 +1,60 @@
+// Examples of the calls that choose their own address.
+
+import regionmap { Direction, RegionMap, Search, no_access, read_write }
+
+const top_page: u64 = 0xffff_ffff_ffff_f000
+const from_top: Search = Search { lowest: 0x10_0000, highest: 0x7f_ffff }
+const from_bottom: Search = Search { ..from_top, direction: :from_bottom }
+const everywhere: Search = Search { lowest: 0, highest: u64.max_value() }
+
+fn empty_map() -> RegionMap { RegionMap.new(guard_gap: 0x1_0000) }
+
+// With the usual room, the stack's limit is 0x70_0000.
+fn map_with_stack(room: u64 = 0xf_f000) -> RegionMap {
+  var map = empty_map()
+  map.place(0x7f_f000, 0x1000, read_write, :stack(room))
+  map
+}
+
+test "a search gives the highest or the lowest aligned start" {
+  map = empty_map()
+  expect map.find(0x2000, from_top) == 0x7f_e000
+  expect map.find(0x2000, from_bottom) == 0x10_0000
+  expect map.find(0x2000, Search { ..from_top, alignment: 0x20_0000 }) == 0x60_0000
+  expect map.find(0x2000, Search { ..from_top, alignment: 1 }) == 0x7f_e000
+}
+
+test "a bad alignment is reported after a bad size, and before a lack of space" {
+  (map, alignment) = (empty_map(), u64(each(0, 0x3000)))
+  search = Search { ..from_top, alignment }
+  expect map.find(each(0x2000, top_page), search) fails :bad_alignment(alignment)
+  expect map.find(0, search) fails :empty
+  expect map.find(0x800, search) fails :unaligned(0x800)
+}
+
+test "only the pages that are wholly inside a window count" {
+  (map, direction) = (empty_map(), each(Direction.all))
+  search = Search { lowest: 0x1001, highest: 0x3ffe, direction }
+  expect map.find(0x1000, search) == 0x2000
+  expect map.find(0x2000, search) fails :no_space
+  expect map.find(0x1000, Search { lowest: 0x8000, highest: 0x1fff, direction }) fails :no_space
+}
+
+test "a search reaches both ends of the address space" {
+  expect empty_map().find(0x1000, everywhere) == top_page
+  expect empty_map().find(0x1000, Search { ..everywhere, direction: :from_bottom }) == 0
+}
+
+test "a stack with no limit keeps the whole hole beneath it, and no other" {
+  var map = map_with_stack(room: 0x7f_f000)
+  expect map.find(0x1000, from_top) fails :no_space
+  map.place(0x40_0000, 0x1000, no_access, :zeros)
+  expect map.find(0x1000, from_top) == 0x3f_f000
+  map.remove(0x7f_f000, 0x1000)
+  expect map.find(0x1000, from_top) == 0x7f_f000
+}
+
+test "a page isn't spare if a stack keeps even one of its bytes" {
+  expect map_with_stack(room: 0xf_f000).find(0x1000, from_top) == 0x6e_f000
+  expect map_with_stack(room: 0xf_f001).find(0x1000, from_top) == 0x6e_e000
+}
