@@ -29,12 +29,20 @@ pub fn spare_size(start: i128, above: Region, guard_gap: u64) -> u64 {
   if end > start { u64(end - start) } else { 0 }
 }
 
-// What a search is looking for. Its alignment is at least a page.
-pub data Need { size: u64, alignment: PageSize, direction: Direction }
+// What a search is looking for. Its alignment is at least a page, and its sizes are whole pages.
+pub data Need {
+  size: u64,
+  // How many bytes below the start have to be spare too.
+  beneath: i128,
+  alignment: PageSize,
+  direction: Direction,
+}
+
+pub fn Need.total(self) -> i128 { @beneath + @size }
 
 // The best start in a hole, using only the addresses from `lowest` to `highest`.
 pub fn Need.fit_in(self, hole: Hole, lowest: u64, highest: u64) -> u64? {
-  bottom = try u64.of(max(hole.start, lowest))
+  bottom = try u64.of(max(hole.start, lowest) + @beneath)
   top = page_start(try u64.of(min(hole.end, i128(highest) + 1) - @size), @alignment)
   if top < bottom { return none }
   if @direction is :from_top { top } else { top - page_start(top - bottom, @alignment) }

@@ -58,3 +58,50 @@ test "a page isn't spare if a stack keeps even one of its bytes" {
   expect map_with_stack(room: 0xf_f000).find(0x1000, from_top) == 0x6e_f000
   expect map_with_stack(room: 0xf_f001).find(0x1000, from_top) == 0x6e_e000
 }
+
+test "pages are placed beneath a stack's room and gap, and join there" {
+  var map = map_with_stack()
+  expect map.place_anywhere(0x2000, read_write, :zeros, from_top) == 0x6e_e000
+  expect map.place_anywhere(0x2000, read_write, :zeros, from_top) == 0x6e_c000
+  expect map.region_count() == 2
+  expect map.fault(0x70_0000, :store) is :extend_stack(added) and added.first == 0x70_0000
+  expect map.find(0x1000, from_top) == 0x6e_b000
+}
+
+test "each stack that's placed anywhere can grow to its limit" {
+  var map = map_with_stack()
+  expect map.place_anywhere(0x1000, read_write, :stack(0x2_0000), from_top) == 0x6e_f000
+  expect map.place_anywhere(0x1000, read_write, :stack(0x2_0000), from_top) == 0x6b_e000
+  expect map.place_anywhere(0x1000, read_write, :stack(0x2_0000), from_bottom) == 0x13_0000
+  for limit in [0x70_0000, 0x6c_f000, 0x69_e000, 0x11_0000] {
+    expect map.fault(u64(limit), :store) is :extend_stack(_)
+  }
+}
+
+test "a stack's room and gap need whole pages of the window" {
+  var map = empty_map()
+  search = Search { ..from_bottom, lowest: 0x10_0001 }
+  expect map.place_anywhere(0x1000, read_write, :stack(1), search) == 0x11_2000
+}
+
+test "a stack may need the whole address space, but no more" {
+  var map = empty_map()
+  (room, search) = (top_page - 0x1_0000, Search { ..everywhere, direction: each(Direction.all) })
+  expect map.place_anywhere(0x1000, read_write, :stack(room + 1), search) fails :no_space
+  expect map.place_anywhere(0x1000, read_write, :stack(room), search) == top_page
+}
+
+test "placing anywhere reports a bad alignment, then its offsets, and then a lack of space" {
+  var map = empty_map()
+  nowhere = Search { lowest: 1, highest: 0 }
+  misaligned = Search { ..nowhere, alignment: 3 }
+  expect map.place_anywhere(
+    0x2000,
+    read_write,
+    :file(3, top_page),
+    misaligned,
+  ) fails :bad_alignment(3)
+  expect map.place_anywhere(0x2000, read_write, :file(3, top_page), nowhere) fails :offset_overflow
+  expect map.place_anywhere(0x1000, read_write, :file(3, top_page), nowhere) fails :no_space
+  expect map.region_count() == 0
+}

@@ -181,15 +181,23 @@ fn Model.usable_pages(self, search: Search) -> List<Bool> {
 }
 
 // The window has to be within the model's pages, and the alignment a power of two.
-pub fn Model.find(self, count: Int, search: Search) -> Int fails Error {
+pub fn Model.find(self, count: Int, search: Search, bytes_beneath: i128 = 0) -> Int fails Error {
   usable = @usable_pages(search)
   var starts = List<Int>()
   for page in 0..=@pages.size - count {
-    if usable[page..page + count].all(is_usable => is_usable)
-        and @address(page) % search.alignment == 0 {
-      starts.push(page)
-    }
+    lowest_byte = i128(page) * @page_size - bytes_beneath
+    if lowest_byte < 0 or @address(page) % search.alignment != 0 { continue }
+    if not usable[Int(lowest_byte / @page_size)..page + count].has(false) { starts.push(page) }
   }
 
   (if search.direction is :from_top { starts.max() } else { starts.min() }) else fail :no_space
+}
+
+pub fn Model.place_anywhere(edit self, count: Int, first: Entry, search: Search) -> Int
+    fails Error {
+  if shifted(first.source, i128(count) * @page_size - 1) is none { fail :offset_overflow }
+  bytes_beneath = if first.source is :stack(room) { i128(room) + @guard_gap } else { 0 }
+  start = @find(count, search, bytes_beneath)
+  @place(start, count, first, :reject)
+  start
 }

@@ -78,6 +78,15 @@ fn Trial.place(edit self, page: Int, count: Int) {
   expect error_of(() => @map.place(start, size, permissions, source, policy)) == expected
 }
 
+// A stack is given little room, or it would seldom fit.
+fn Trial.place_anywhere(edit self, count: Int) {
+  (permissions, source, search) = (@any_permissions(), @any_source(@rng.below(3)), @any_search())
+  first = Entry { permissions, source }
+  expected = choice_of(() => @model.address(@model.place_anywhere(count, first, search)))
+  expect choice_of(() => @map.place_anywhere(@bytes(count), permissions, source, search))
+    == expected
+}
+
 fn Trial.remove(edit self, page: Int, count: Int) {
   @model.remove(page, count)
   @map.remove(@model.address(page), @bytes(count))
@@ -116,12 +125,13 @@ fn Trial.fault(edit self, page: Int) {
 fn Trial.make_any_call(edit self) {
   page = @rng.below(@model.pages.size)
   count = @any_count(page)
-  match @rng.below(10) {
+  match @rng.below(11) {
     0 => @remove(page, count)
     1 => @protect(page, count)
     2 => @move(page, count)
     3 => @resize(page, count)
     4 | 5 => @fault(page)
+    6 => @place_anywhere(count)
     else => @place(page, count)
   }
 

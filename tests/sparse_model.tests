@@ -210,16 +210,31 @@ fn SparseModel.check_search(self, size: u64, search: Search) fails Error {
   if search.alignment.count_ones() != 1 { fail :bad_alignment(search.alignment) }
 }
 
-pub fn SparseModel.find(self, size: u64, search: Search) -> u64 fails Error {
+pub fn SparseModel.find(self, size: u64, search: Search, bytes_beneath: i128 = 0) -> u64
+    fails Error {
   @check_search(size, search)
   step = max(@page_size, search.alignment)
   var starts = List<u64>()
   for run in @usable_runs(search) {
-    (low, high) = (run.start, run.end - size)
+    (low, high) = (run.start + bytes_beneath, run.end - size)
     for start in [rounded_up(low, step), high / step * step] {
       if low <= start <= high { starts.push(u64(start)) }
     }
   }
 
   (if search.direction is :from_top { starts.max() } else { starts.min() }) else fail :no_space
+}
+
+pub fn SparseModel.place_anywhere(
+  edit self,
+  size: u64,
+  permissions: Permissions,
+  source: Source,
+  search: Search,
+) -> u64 fails Error {
+  @check_search(size, search)
+  if shifted(source, size - 1) is none { fail :offset_overflow }
+  start = @find(size, search, if source is :stack(room) { room + @guard_gap } else { 0 })
+  @place(start, size, permissions, source, :reject)
+  start
 }
