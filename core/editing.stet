@@ -184,6 +184,18 @@ fn is_same_stack(a: Region, b: Region) -> Bool {
     and i128(a.first) - a_room == i128(b.first) - b_room
 }
 
+// Moves mapped pages to where there's space for `new_size` bytes, and continues them to that size.
+fn RegionMap.move_and_grow(edit self, start: u64, size: u64, to: u64, new_size: u64) fails Error {
+  last = start + (size - 1)
+  top = @region_at(last) else never
+  source = top.source_at(last)
+
+  // Nothing after this can fail, so the pages are never left moved but not grown.
+  if not source.reaches(new_size - size) { fail :offset_overflow }
+  @move(start, size, to)
+  @place(to + size, new_size - size, top.permissions, source.advanced(1))
+}
+
 // The regions that a move will put in its target.
 fn RegionMap.moved_parts(self, from: Cursor, origin: Span, target: Span) -> List<Region> {
   spec distance = target.first - origin.first

@@ -16,13 +16,17 @@ fn RegionMap.needed_beneath(self, source: Source) -> i128 {
   (bytes + @page_size - 1) / @page_size * @page_size
 }
 
-// The best start that uses only the addresses from `lowest` to `highest`.
-fn RegionMap.best_fit(self, need: Need, lowest: u64, highest: u64) -> u64? {
-  if lowest > highest { return none }
-  window = Span { first: lowest, last: highest }
+// The addresses from `lowest` to `highest`, if there are any.
+fn window_of(lowest: i128, highest: i128) -> Span? {
+  require 0 <= lowest and highest <= last_address
+
+  if lowest <= highest { Span { first: u64(lowest), last: u64(highest) } } else { none }
+}
+
+fn RegionMap.best_fit(self, need: Need, window: Span?) -> u64? {
   match need.direction {
-    :from_top => @highest_fit(need, window)
-    :from_bottom => @lowest_fit(need, window)
+    :from_top => @highest_fit(need, try window)
+    :from_bottom => @lowest_fit(need, try window)
   }
 }
 
@@ -49,4 +53,25 @@ fn RegionMap.lowest_fit(self, need: Need, window: Span) -> u64? {
     if need.fit_in(@tree.hole_before(at), rest.first, rest.last) is some(start) { return start }
     rest = try rest.above((try @tree.get(at)).last)
   }
+}
+
+// The hole that removing a span of mapped pages would leave.
+fn RegionMap.hole_without(self, gone: Span) -> Hole {
+  proved require @is_mapped(gone.first, gone.last + 1)
+
+  (bottom, top) = (@tree.seek(gone.first), @tree.seek(gone.last))
+  var hole = Hole { start: gone.first, end: i128(gone.last) + 1 }
+  if @tree.get(bottom)?.first == gone.first { hole.start = @tree.hole_before(bottom).start }
+  if @tree.get(top)?.last == gone.last { hole.end = @tree.hole_before(@tree.after(top)).end }
+  hole
+}
+
+// The best start if a span had been removed, leaving this hole. No other hole would change.
+fn RegionMap.best_fit_without(self, gone: Span, hole: Hole, need: Need, window: Span) -> u64? {
+  below = window_of(window.first, min(hole.start - 1, window.last))
+  above = window_of(max(i128(gone.last) + 1, window.first), window.last)
+  (nearer, further) = if need.direction is :from_top { (above, below) } else { (below, above) }
+  @best_fit(need, nearer)
+    else need.fit_in(hole, window.first, window.last)
+    else @best_fit(need, further)
 }

@@ -1,6 +1,6 @@
 // Examples of the calls that choose their own address.
 
-import regionmap { Direction, RegionMap, Search, no_access, read_write }
+import regionmap { Direction, Region, RegionMap, Search, no_access, read_only, read_write }
 
 const top_page: u64 = 0xffff_ffff_ffff_f000
 const from_top: Search = Search { lowest: 0x10_0000, highest: 0x7f_ffff }
@@ -104,4 +104,77 @@ test "placing anywhere reports a bad alignment, then its offsets, and then a lac
   expect map.place_anywhere(0x2000, read_write, :file(3, top_page), nowhere) fails :offset_overflow
   expect map.place_anywhere(0x1000, read_write, :file(3, top_page), nowhere) fails :no_space
   expect map.region_count() == 0
+}
+
+test "a run grows in place while it can, and then moves with its bytes" {
+  var map = empty_map()
+  map.place(0x20_0000, 0x2000, read_only, :file(3, 0))
+  map.place(0x20_3000, 0x1000, read_write, :zeros)
+  expect map.resize_anywhere(0x20_0000, 0x2000, 0x3000, from_top) == 0x20_0000
+  expect map.resize_anywhere(0x20_0000, 0x3000, 0x4000, from_top) == 0x7f_c000
+  expect map.fault(0x7f_f000, :load) is :supply(page) and page.source == :file(3, 0x3000)
+  expect map.fault(0x20_0000, :load) == :refuse(:unmapped)
+}
+
+test "a run of two regions may move onto its own pages, or else stays as it was" {
+  var map = empty_map()
+  search = Search { lowest: 0x10_0000, highest: 0x10_3fff }
+  map.place(0x10_2000, 0x1000, read_write, :zeros)
+  map.place(0x10_3000, 0x1000, read_only, :file(3, 0))
+  before = map.regions().list()
+  expect map.resize_anywhere(0x10_2000, 0x2000, 0x5000, search) fails :no_space
+  expect map.regions().list() == before
+  expect map.resize_anywhere(0x10_2000, 0x2000, 0x4000, search) == 0x10_0000
+  expect map.regions().list() == [
+    Region { first: 0x10_0000, last: 0x10_0fff, permissions: read_write, source: :zeros },
+    Region { first: 0x10_1000, last: 0x10_3fff, permissions: read_only, source: :file(3, 0) },
+  ]
+}
+
+test "a run moves rather than take a stack's room, and a stack never moves" {
+  var map = map_with_stack()
+  map.place(0x7f_e000, 0x1000, read_write, :zeros)
+  expect map.resize_anywhere(0x7f_e000, 0x2000, 0x3000, from_top) fails :no_space
+  expect map.resize_anywhere(0x7f_e000, 0x1000, 0x2000, from_top) == 0x6e_e000
+  expect map.resize_anywhere(0x6e_e000, 0x2000, 0x3000, from_top) == 0x6e_d000
+  expect map.resize_anywhere(0x7f_f000, 0x1000, 0x2000, from_top) fails :no_space
+}
+
+test "a run moves from the top of the address space, but not if its offsets run out" {
+  var map = empty_map()
+  map.place(top_page, 0x1000, read_write, :zeros)
+  map.place(0x7f_f000, 0x1000, read_write, :file(3, top_page))
+  before = map.regions().list()
+  expect map.resize_anywhere(0x7f_f000, 0x1000, 0x2000, from_top) fails :offset_overflow
+  expect map.resize_anywhere(0x7f_f000, 0x1000, 0x80_0000, from_top) fails :no_space
+  expect map.regions().list() == before
+  expect map.resize_anywhere(top_page, 0x1000, 0x2000, from_top) == 0x7f_d000
+}
+
+test "only added pages have to be in the window, and only a moved start has to be aligned" {
+  var map = empty_map()
+  map.place(0xf_f000, 0x1000, read_write, :zeros)
+  aligned = Search { ..from_top, alignment: 0x20_0000 }
+  nowhere = Search { lowest: 1, highest: 0 }
+  expect map.resize_anywhere(0xf_f000, 0x1000, 0x3000, aligned) == 0xf_f000
+  expect map.resize_anywhere(0xf_f000, 0x3000, 0x3000, nowhere) == 0xf_f000
+  expect map.resize_anywhere(0xf_f000, 0x3000, 0x2000, nowhere) == 0xf_f000
+  expect map.region_at(0xf_f000)?.last == 0x10_0fff
+}
+
+test "resizing anywhere reports a bad range, a bad alignment, a hole, and then a lack of space" {
+  var map = empty_map()
+  (nowhere, new_size) = (Search { lowest: 1, highest: 0 }, u64(each(0x1000, 0x2000, 0x3000)))
+  misaligned = Search { ..nowhere, alignment: 3 }
+  expect map.resize_anywhere(top_page, 0x2000, new_size, misaligned) fails :address_overflow
+  expect map.resize_anywhere(0x1000, 0x2000, 0, misaligned) fails :empty
+  expect map.resize_anywhere(0x1000, 0x2000, new_size, misaligned) fails :bad_alignment(3)
+  expect map.resize_anywhere(0x1000, 0x2000, new_size, nowhere) fails :unmapped(0x1000)
+}
+
+test "a stack grows in place, unless that's in the guard gap above another region" {
+  var map = map_with_stack()
+  expect map.resize_anywhere(0x7f_f000, 0x1000, 0x2000, everywhere) == 0x7f_f000
+  map.place(0x7f_e000, 0x1000, read_write, :zeros)
+  expect map.resize_anywhere(0x7f_f000, 0x2000, 0x3000, everywhere) fails :guard_gap
 }

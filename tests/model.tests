@@ -201,3 +201,31 @@ pub fn Model.place_anywhere(edit self, count: Int, first: Entry, search: Search)
   @place(start, count, first, :reject)
   start
 }
+
+pub fn Model.resize_anywhere(
+  edit self,
+  start: Int,
+  count: Int,
+  new_count: Int,
+  search: Search,
+) -> Int fails Error {
+  (end, new_end) = (start + count, start + new_count)
+  if new_end <= end
+      or (new_end <= @pages.size and not @usable_pages(search)[end..new_end].has(false)) {
+    @resize(start, count, new_count)
+    return start
+  }
+
+  @check_mapped(start, end)
+  for page in start..end {
+    if @stack_limit(page) is not none { fail :no_space }
+  }
+
+  var emptied = copy self, next = copy self
+  emptied.remove(start, count)
+  to = emptied.find(new_count, search)
+  next.move(start, count, to, :reject)
+  next.resize(to, count, new_count)
+  self = next
+  to
+}

@@ -116,6 +116,13 @@ fn Trial.resize(edit self, page: Int, count: Int) {
   expect error_of(() => @map.resize(start, size, new_size)) == expected
 }
 
+fn Trial.resize_anywhere(edit self, page: Int, count: Int) {
+  (new_count, search) = (@any_count(0) + @rng.below(3), @any_search())
+  (start, size, new_size) = (@model.address(page), @bytes(count), @bytes(new_count))
+  expected = choice_of(() => @model.address(@model.resize_anywhere(page, count, new_count, search)))
+  expect choice_of(() => @map.resize_anywhere(start, size, new_size, search)) == expected
+}
+
 fn Trial.fault(edit self, page: Int) {
   address = @model.address(page) + u64(@rng.below(Int(@model.page_size)))
   access = Access.all[@rng.below(3)]
@@ -125,13 +132,14 @@ fn Trial.fault(edit self, page: Int) {
 fn Trial.make_any_call(edit self) {
   page = @rng.below(@model.pages.size)
   count = @any_count(page)
-  match @rng.below(11) {
+  match @rng.below(12) {
     0 => @remove(page, count)
     1 => @protect(page, count)
     2 => @move(page, count)
     3 => @resize(page, count)
     4 | 5 => @fault(page)
     6 => @place_anywhere(count)
+    7 => @resize_anywhere(page, count)
     else => @place(page, count)
   }
 

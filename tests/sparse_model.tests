@@ -238,3 +238,28 @@ pub fn SparseModel.place_anywhere(
   @place(start, size, permissions, source, :reject)
   start
 }
+
+pub fn SparseModel.resize_anywhere(
+  edit self,
+  start: u64,
+  size: u64,
+  new_size: u64,
+  search: Search,
+) -> u64 fails Error {
+  was = @run(start, size)
+  @check_search(new_size, search)
+  if new_size <= size
+      or @usable_runs(search).any(run => run.start <= was.end and was.start + new_size <= run.end) {
+    @resize(start, size, new_size)
+    return start
+  }
+
+  @check_mapped(was)
+  var emptied = copy self, next = copy self
+  if emptied.take_out(was).any(piece => piece.source is :stack(_)) { fail :no_space }
+  to = emptied.find(new_size, search)
+  next.move(start, size, to, :reject)
+  next.resize(to, size, new_size)
+  self = next
+  to
+}
