@@ -1,7 +1,7 @@
 // Times each kind of call, at random addresses, on maps of the sizes given as arguments.
 
 import random
-import regionmap { RegionMap, read_only, read_write }
+import regionmap { RegionMap, Search, read_only, read_write }
 
 const page: u64 = 4096
 const calls = 1_000_000
@@ -52,6 +52,16 @@ fn measure(count: Size) {
     for start in picks {
       map.move(start, 2 * page, to: start + 5 * page)
       map.move(start + 5 * page, 2 * page, to: start)
+    }
+  })
+
+  // Each search begins at a region, and has to get past all the holes on one side of it.
+  time("find", 2 * calls, () => {
+    for start in picks {
+      downward = Search { lowest: 0, highest: start }
+      upward = Search { lowest: start, highest: u64.max_value(), direction: :from_bottom }
+      if map.find(5 * page, downward) >= start_of(0) { panic("the hole is too small") }
+      if map.find(5 * page, upward) <= start_of(count - 1) { panic("the hole is too small") }
     }
   })
 

@@ -1,7 +1,7 @@
 // Runs each call across a million regions at once, in a built program. The regions come in rising
 // and in falling order, so a tree that lost its balance would take hours.
 
-import regionmap { RegionMap, read_only, read_write }
+import regionmap { RegionMap, Search, read_only, read_write }
 
 const count = 1_000_000
 const page: u64 = 4096
@@ -37,6 +37,11 @@ fn main() {
     var forked = copy map
     forked.resize(page, size, page)
     check(forked.region_count() == 1 and map.region_count() == count, "only the copy shrank")
+
+    forked = copy map
+    search = Search { lowest: 0, highest: size + page - 1 }
+    check(forked.resize_anywhere(page, size, size + page, search) == 0, "the run moved to grow")
+    check_faults(edit forked, 0)
 
     map.protect(page, size, read_only)
     check(map.region_count() == 1, "the regions joined")
