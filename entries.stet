@@ -15,6 +15,7 @@ internal type Entries {
   internal readonly size: u8 = 0,
 }
   claim @size <= width and is_in_order(@keys, @size)
+  claim is_zero_from(@spares, @size)
 
 spec fn is_in_order(keys: [u64; width], size: Int) -> Bool {
   opaque
@@ -27,6 +28,11 @@ spec fn is_in_order(keys: [u64; width], size: Int) -> Bool {
   }
 }
 
+spec fn is_zero_from(spares: [u64; width], size: Int) -> Bool {
+  opaque
+  every slot in 0..width { slot < size or spares[slot] == 0 }
+}
+
 // The tree's proofs see a node as a set of these pairs, and don't follow them from slot to slot.
 internal spec fn Entries.has(self, key: u64, item: Id) -> Bool {
   opaque
@@ -36,6 +42,30 @@ internal spec fn Entries.has(self, key: u64, item: Id) -> Bool {
   any slot in 0..Int(@size) { @keys[slot] == key and @items[slot] == item }
 }
 
+// They see its spares in the same way.
+internal spec fn Entries.records(self, key: u64, spare: u64) -> Bool {
+  opaque
+
+  claim if result {
+    @size > 0 and @lowest() <= key <= @highest() and spare <= @largest()
+  }
+
+  is_largest(@spares)
+  any slot in 0..Int(@size) { @keys[slot] == key and @spares[slot] == spare }
+}
+
+internal spec fn Entries.largest(self) -> u64 { largest_of(@spares) }
+
+spec fn largest_of(spares: [u64; width]) -> u64 {
+  opaque
+  spares.max() else 0
+}
+
+proof fn is_largest(spares: [u64; width]) {
+  claim every slot in 0..width { spares[slot] <= largest_of(spares) }
+  claim any slot in 0..width { spares[slot] == largest_of(spares) }
+}
+
 internal spec fn Entries.lowest(self) -> u64 { @keys[0] }
 
 internal fn Entries.highest(self) -> u64 {
@@ -43,6 +73,9 @@ internal fn Entries.highest(self) -> u64 {
 }
 
 internal fn Entries.most_spare(self) -> u64 {
+  claim result == @largest()
+
+  proof is_largest(@spares)
   var most: u64 = 0
   for spare in @spares { most = max(most, spare) }
   most
@@ -105,13 +138,39 @@ internal fn Entries.set_key(edit self, slot: Int, key: u64) {
     }
   }
 
+  claim identical(@spares, old @spares)
+  claim every k: u64 {
+    every s: u64 {
+      @records(k, s)
+        == ((k == key and s == @spares[slot])
+          or ((old self).records(k, s) and k != (old @keys)[slot]))
+    }
+  }
+
   @keys[slot] = key
 }
 
 internal fn Entries.set_spare(edit self, slot: Int, spare: u64) {
   proved require 0 <= slot < @size
 
+  claim @has_the_items_of(old self)
+  claim every k: u64 {
+    every s: u64 {
+      @records(k, s) == if k == @keys[slot] { s == spare } else { (old self).records(k, s) }
+    }
+  }
+
   @spares[slot] = spare
+}
+
+// Whether the two differ only in their spares.
+internal spec fn Entries.has_the_items_of(self, other: Entries) -> Bool {
+  @size == other.size
+    and identical(@keys, other.keys)
+    and identical(@items, other.items)
+    and every key: u64 {
+      every id: Id { @has(key, id) == other.has(key, id) }
+    }
 }
 
 internal fn Entries.insert(edit self, slot: Int, key: u64, item: Id, spare: u64) {
@@ -122,6 +181,12 @@ internal fn Entries.insert(edit self, slot: Int, key: u64, item: Id, spare: u64)
   claim every k: u64 {
     every id: Id {
       @has(k, id) == ((old self).has(k, id) or (k == key and id == item))
+    }
+  }
+
+  claim every k: u64 {
+    every s: u64 {
+      @records(k, s) == ((old self).records(k, s) or (k == key and s == spare))
     }
   }
 
@@ -143,12 +208,20 @@ internal fn Entries.remove(edit self, slot: Int) {
   claim @size == old @size - 1
   claim every i in 0..Int(@size) {
     from = if i < slot { i } else { i + 1 }
-    @keys[i] == (old @keys)[from] and @items[i] == (old @items)[from]
+    @keys[i] == (old @keys)[from]
+      and @items[i] == (old @items)[from]
+      and @spares[i] == (old @spares)[from]
   }
 
   claim every k: u64 {
     every id: Id {
       @has(k, id) == ((old self).has(k, id) and k != (old @keys)[slot])
+    }
+  }
+
+  claim every k: u64 {
+    every s: u64 {
+      @records(k, s) == ((old self).records(k, s) and k != (old @keys)[slot])
     }
   }
 
@@ -176,6 +249,7 @@ internal fn share(edit left: Entries, edit right: Entries, left_size: Int) {
 
   claim left.is_before(right) and left.size == left_size and right.size == total - left_size
   claim have_the_same(left, right, old left, old right)
+  claim record_the_same(left, right, old left, old right)
 
   while left.size != left_size {
     decreases max(left.size - left_size, left_size - left.size)
@@ -192,6 +266,7 @@ fn pass_right(edit left: Entries, edit right: Entries) {
   proved require left.is_before(right) and left.size > 0 and right.size < width
 
   claim left.is_before(right) and have_the_same(left, right, old left, old right)
+  claim record_the_same(left, right, old left, old right)
   claim left.size == old left.size - 1 and right.size == old right.size + 1
 
   slot = left.size - 1
@@ -203,6 +278,7 @@ fn pass_left(edit left: Entries, edit right: Entries) {
   proved require left.is_before(right) and right.size > 0 and left.size < width
 
   claim left.is_before(right) and have_the_same(left, right, old left, old right)
+  claim record_the_same(left, right, old left, old right)
   claim left.size == old left.size + 1 and right.size == old right.size - 1
 
   left.insert(left.size, right.keys[0], right.items[0], right.spares[0])
@@ -215,6 +291,44 @@ internal spec fn have_the_same(a: Entries, b: Entries, c: Entries, d: Entries) -
     every id: Id {
       (a.has(key, id) or b.has(key, id)) == (c.has(key, id) or d.has(key, id))
     }
+  }
+}
+
+internal spec fn record_the_same(a: Entries, b: Entries, c: Entries, d: Entries) -> Bool {
+  opaque
+  every key: u64 {
+    every spare: u64 {
+      (a.records(key, spare) or b.records(key, spare))
+        == (c.records(key, spare) or d.records(key, spare))
+    }
+  }
+}
+
+internal proof fn read_spare(entries: Entries, slot: Int) {
+  require 0 <= slot < entries.size
+
+  claim entries.records(entries.keys[slot], entries.spares[slot])
+  claim every key: u64 {
+    every spare: u64 {
+      if entries.records(key, spare) {
+        if key < entries.keys[slot] {
+          slot > 0 and key <= entries.keys[slot - 1]
+        } else if key > entries.keys[slot] {
+          slot < entries.size - 1 and key >= entries.keys[slot + 1]
+        } else {
+          spare == entries.spares[slot]
+        }
+      }
+    }
+  }
+}
+
+internal proof fn read_largest(entries: Entries) {
+  claim entries.largest() == 0 or any key: u64 { entries.records(key, entries.largest()) }
+
+  is_largest(entries.spares)
+  prove every slot in 0..Int(entries.size) {
+    entries.records(entries.keys[slot], entries.spares[slot])
   }
 }
 

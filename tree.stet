@@ -11,11 +11,14 @@
 // were `pub`, every program that imports the package would have to prove the whole tree again.
 
 part tree/index, tree/splitting, tree/merging, tree/regrouping, tree/shape, tree/balance
-part tree/spares, tree/finding
+part tree/spares, tree/summaries, tree/finding
 
 import ./arena { Arena, Id }
-import ./entries { Entries, have_the_same, keep_their_bounds, read_ends, read_slot, width }
-import ./core/holes { Direction, Hole, spare_end, spare_size }
+import ./entries {
+  Entries, have_the_same, keep_their_bounds, read_ends, read_largest, read_slot, read_spare,
+  record_the_same, width,
+}
+import ./core/holes { Direction, Hole, Wide, ceiling_beneath, size_of_spare, spare_end, spare_size }
 import ./core/regions { Region }
 
 internal type Tree {
@@ -27,6 +30,7 @@ internal type Tree {
   claim is_well_shaped(@index) and leads_to(@index, @regions, @members)
   claim @regions.is_sound() and @regions.in_use() == @members.size()
   claim are_apart(@members)
+  claim is_measured(@index, @members, @guard_gap)
 
 // The position of a region, or the end, which is just past the last slot of the last leaf.
 // Inserting or removing a region spoils every cursor but the one that the call returns.
@@ -34,6 +38,7 @@ internal type Cursor { node: Id, slot: Int }
 
 internal fn Tree.new(guard_gap: u64) -> Tree {
   claim every region: Region { not result.has(region) }
+  claim result.guard_gap == guard_gap
 
   Tree {
     index: Index.new(),
@@ -90,16 +95,26 @@ internal fn Tree.before(self, at: Cursor) -> Cursor? {
 }
 
 // The first address above the region before a cursor, or 0 if there's none.
-fn Tree.hole_start(self, at: Cursor) -> i128 {
+fn Tree.hole_start(self, at: Cursor) -> Wide {
   proved require @owns(at)
 
-  below = @index.before(at) else return 0
+  claim result == start_of_hole(@members, @key_at(at))
+
+  below = @before(at) else return 0
+  proof finds_a_region(self, below)
   i128(@index.key_of(below)) + 1
 }
 
 // The spare bytes between a cursor and the region before it.
 internal fn Tree.hole_before(self, at: Cursor) -> Hole {
   proved require @owns(at)
+
+  claim 0 <= result.start and @is_first_from(at, result.start)
+  claim result.start == 0 or any below: Region { @has(below) and below.last + 1 == result.start }
+  claim result.end == @ceiling(result.start)
+  claim every address: u64 {
+    if result.start <= address <= @key_at(at) { @ceiling(address) == result.end }
+  }
 
   end = if @get(at) is some(above) { spare_end(above, @guard_gap) } else { i128(1) << 64 }
   Hole { start: @hole_start(at), end }
@@ -108,13 +123,52 @@ internal fn Tree.hole_before(self, at: Cursor) -> Hole {
 // Finds the nearest region with at least `size` bytes spare beneath it, among those that end at
 // `from` or further in that direction.
 internal fn Tree.find_spare(self, from: u64, size: i128, direction: Direction) -> Cursor? {
+  proved require size > 0
+
+  claim if result is some(at) {
+    @is_at_region(at) and direction.leads(from, u64(@key_at(at)))
+  }
+
+  claim every address: u64 {
+    if @first_from(address) is some(above)
+        and direction.leads(from, above.last)
+        and address + size <= @ceiling(address) {
+      result is some(at) and @is_at_region(at) and direction.leads(u64(@key_at(at)), above.last)
+    }
+  }
+
   @index.find_spare(from, size, direction)
 }
 
-internal fn Tree.end(self) -> Cursor { @index.end() }
+internal fn Tree.end(self) -> Cursor {
+  claim @owns(result) and @key_at(result) == 1 << 64
+
+  @index.end()
+}
 
 // Records that the hole before a cursor now begins at `start`. The one at the end has no record.
 fn Index.measure_hole(edit self, at: Cursor, start: i128, regions: [Region], guard_gap: u64) {
+  spec was = old self
+  spec key = was.key_at(at)
+
+  proved require @is_valid() and @knows_spares() and @owns(at) and start >= 0
+  proved require every id: Id {
+    if key < 1 << 64 and @has(u64(key), id) { id < regions.size }
+  }
+
+  claim @is_valid() and @knows_spares() and @has_the_same_as(was) and @has_the_cursors_of(was)
+  claim every other: u64 {
+    every spare: u64 {
+      other == key or @records(other, spare) == was.records(other, spare)
+    }
+  }
+
+  claim every id: Id {
+    if key < 1 << 64 and was.has(u64(key), id) {
+      @records(u64(key), size_of_spare(start, regions[id], guard_gap))
+    }
+  }
+
   id = @get(at) else return
   @set_spare(at, spare_size(start, regions[id], guard_gap))
 }
@@ -135,17 +189,24 @@ internal fn Tree.set(edit self, at: Cursor, region: Region) {
     @has(other) == (other == region or ((old self).has(other) and other.last != key))
   }
 
-  spare = spare_size(@hole_start(at), region, @guard_gap)
+  start = @hole_start(at)
   id = @index.item_at(at)
   @members = proof_only(@members.without(@regions.items[id]).with_key(region))
   prove every other: Region {
     is_member(@members, other) == (other == region or ((old self).has(other) and other.last != key))
   }
 
+  prove @members.size() == (old self).members.size()
   @regions.items[id] = region
+  prove @regions.in_use() == @members.size()
   @index.set_key(at, region.last)
-  @index.set_spare(at, spare)
-  @index.measure_hole(@index.after(at), i128(region.last) + 1, @regions.items, @guard_gap)
+  @index.set_spare(at, spare_size(start, region, @guard_gap))
+  prove leads_to(@index, @regions, @members)
+  next = @index.after(at)
+  spec next_key = @index.key_at(next)
+  proof finds_a_member(@index, @regions, @members, next)
+  @index.measure_hole(next, i128(region.last) + 1, @regions.items, @guard_gap)
+  proof edit_keeps_measures(old self, @index, @members, start, region, next_key)
 }
 
 // Adds a region that lies in the hole just before the cursor, and returns its position.
@@ -156,15 +217,20 @@ internal fn Tree.insert(edit self, at: Cursor, region: Region) -> Cursor {
   claim every other: Region { @has(other) == (other == region or (old self).has(other)) }
 
   proof finds_a_region(self, at)
-  spare = spare_size(@hole_start(at), region, @guard_gap)
+  start = @hole_start(at)
   @members = proof_only(@members.with_key(region))
   prove every other: Region {
     is_member(@members, other) == (other == region or (old self).has(other))
   }
 
   id = @regions.add(region)
-  added = @index.insert(at, region.last, id, spare)
-  @index.measure_hole(@index.after(added), i128(region.last) + 1, @regions.items, @guard_gap)
+  added = @index.insert(at, region.last, id, spare_size(start, region, @guard_gap))
+  prove leads_to(@index, @regions, @members)
+  next = @index.after(added)
+  spec next_key = @index.key_at(next)
+  proof finds_a_member(@index, @regions, @members, next)
+  @index.measure_hole(next, i128(region.last) + 1, @regions.items, @guard_gap)
+  proof edit_keeps_measures(old self, @index, @members, start, region, next_key)
   added
 }
 
@@ -177,8 +243,7 @@ internal fn Tree.remove(edit self, at: Cursor) -> Cursor {
   claim @is_first_from(result, key) and @key_at(result) > key
   claim every other: Region { @has(other) == ((old self).has(other) and other.last != key) }
 
-  // The joined hole is recorded first, so that losing its lower part seldom has to be passed up.
-  @index.measure_hole(@index.after(at), @hole_start(at), @regions.items, @guard_gap)
+  start = @hole_start(at)
   id = @index.item_at(at)
   @members = proof_only(@members.without(@regions.items[id]))
   prove every other: Region {
@@ -186,9 +251,13 @@ internal fn Tree.remove(edit self, at: Cursor) -> Cursor {
   }
 
   @regions.release(id)
+  prove @regions.in_use() == @members.size()
   next = @index.remove(at)
   prove leads_to(@index, @regions, @members)
-  proof finds_a_region(self, next)
+  spec next_key = @index.key_at(next)
+  proof finds_a_member(@index, @regions, @members, next)
+  @index.measure_hole(next, start, @regions.items, @guard_gap)
+  proof edit_keeps_measures(old self, @index, @members, start, none, next_key)
   next
 }
 
@@ -229,6 +298,62 @@ internal spec fn Tree.is_clear(self, first: Int, last: Int) -> Bool {
   every region: Region {
     if @has(region) { region.last < first or last < region.first }
   }
+}
+
+// The first region that ends at or above an address.
+internal spec fn Tree.first_from(self, address: Int) -> Region? {
+  opaque
+
+  claim if result is some(region) {
+    @has(region) and address <= region.last and @none_end_in(address, region.last)
+  } else {
+    @none_end_in(address, 1 << 64)
+  }
+
+  @members.keys().filter(region => region.last >= address).min_by(region => region.last)
+}
+
+// Where the spare bytes that begin at an address end. If that byte isn't spare, this is no higher.
+internal spec fn Tree.ceiling(self, address: Int) -> Int {
+  if @first_from(address) is some(above) { ceiling_beneath(above, @guard_gap) } else { 1 << 64 }
+}
+
+// The first address above all the regions that end below `key`.
+spec fn start_of_hole(members: SpecSet<Region>, key: Int) -> Int {
+  opaque
+
+  claim 0 <= result <= max(key, 0)
+  claim result == 0 or any below: Region { is_member(members, below) and below.last + 1 == result }
+  claim every below: Region {
+    if is_member(members, below) and below.last < key { below.last < result }
+  }
+
+  regions = members.keys()
+  var start = 0
+  for at, region in regions {
+    invariant 0 <= start <= max(key, 0)
+    invariant start == 0
+      or any below: Region { is_member(members, below) and below.last + 1 == start }
+    invariant every i in 0..at { regions[i].last >= key or regions[i].last < start }
+
+    prove is_member(members, region)
+    if start <= region.last < key { start = Int(region.last) + 1 }
+  }
+
+  start
+}
+
+// The index has the true spare of each member.
+spec fn is_measured(index: Index, members: SpecSet<Region>, guard_gap: u64) -> Bool {
+  opaque
+  index.knows_spares() and every region: Region {
+    if is_member(members, region) { measures(index, members, guard_gap, region) }
+  }
+}
+
+spec fn measures(index: Index, members: SpecSet<Region>, guard_gap: u64, region: Region) -> Bool {
+  opaque
+  index.records(region.last, size_of_spare(start_of_hole(members, region.last), region, guard_gap))
 }
 
 spec fn is_member(members: SpecSet<Region>, region: Region) -> Bool {
@@ -276,4 +401,74 @@ internal proof fn finds_a_region(tree: Tree, at: Cursor) {
   }
 
   read_leaves(tree.index)
+}
+
+// The same, for the parts of a tree that's being changed.
+proof fn finds_a_member(
+  index: Index,
+  regions: Arena<Region>,
+  members: SpecSet<Region>,
+  at: Cursor,
+) {
+  require leads_to(index, regions, members) and index.owns(at)
+
+  claim index.key_at(at) == 1 << 64 or any region: Region {
+    is_member(members, region) and region.last == index.key_at(at)
+  }
+
+  read_leaves(index)
+}
+
+// Adding, replacing or removing a region changes only the holes on each side of it. `next` is the
+// key of the region above, and `start` is where the hole below begins.
+proof fn edit_keeps_measures(
+  was: Tree,
+  index: Index,
+  members: SpecSet<Region>,
+  start: Int,
+  added: Region?,
+  next: Int,
+) {
+  spec gap = was.guard_gap
+  spec next_start = if added is some(region) { Int(region.last) + 1 } else { start }
+
+  require 0 <= start <= next and index.knows_spares()
+  require start == 0 or any below: Region { was.has(below) and below.last + 1 == start }
+  require next == 1 << 64 or any above: Region { was.has(above) and above.last == next }
+  require every region: Region {
+    is_member(members, region)
+      == (added == region or (was.has(region) and not start <= region.last < next))
+  }
+
+  require if added is some(region) {
+    start <= region.last < next and index.records(region.last, size_of_spare(start, region, gap))
+  }
+
+  require every above: Region {
+    if was.has(above) and above.last == next {
+      index.records(above.last, size_of_spare(next_start, above, gap))
+    }
+  }
+
+  require every key: u64 {
+    every spare: u64 {
+      if was.index.records(key, spare) and not start <= key <= next { index.records(key, spare) }
+    }
+  }
+
+  claim is_measured(index, members, gap)
+
+  prove every region: Region {
+    if is_member(members, region) { measures(index, members, gap, region) }
+  } by {
+    hole = start_of_hole(members, region.last)
+    if added == region {
+      prove hole == start
+    } else if region.last == next {
+      prove hole == next_start
+    } else {
+      prove measures(was.index, was.members, gap, region)
+      prove hole == start_of_hole(was.members, region.last)
+    }
+  }
 }

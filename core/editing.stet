@@ -186,6 +186,21 @@ fn is_same_stack(a: Region, b: Region) -> Bool {
 
 // Moves mapped pages to where there's space for `new_size` bytes, and continues them to that size.
 fn RegionMap.move_and_grow(edit self, start: u64, size: u64, to: u64, new_size: u64) fails Error {
+  spec was = old self
+  spec end = start + size
+
+  proved require @are_pages(start, size) and @are_pages(to, new_size) and size < new_size
+  proved require @is_mapped(start, end) and @is_free_without(to, to + new_size, start, end)
+
+  claim fails == was.runs_out(end, new_size - size)
+  claim if fails error { error is :offset_overflow and identical(self, was) }
+  claim if succeeds { @is_moved_and_grown(was, start, size, to, new_size) }
+
+  proof {
+    boundaries_add(to, size, @page_size)
+    boundaries_add(size, new_size - size, @page_size)
+  }
+
   last = start + (size - 1)
   top = @region_at(last) else never
   source = top.source_at(last)

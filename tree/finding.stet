@@ -4,8 +4,18 @@ part of tree
 
 // The nearest entry that has at least `size` spare, starting at the key `from`.
 fn Index.find_spare(self, from: u64, size: i128, direction: Direction) -> Cursor? {
-  proved require @is_searchable()
+  proved require @is_searchable() and @knows_spares() and size > 0
 
+  claim if result is some(at) { @is_reached(at, from, direction) }
+  claim every key: u64 {
+    every spare: u64 {
+      if @records(key, spare) and spare >= size and direction.leads(from, key) {
+        @is_no_further(result, key, direction)
+      }
+    }
+  }
+
+  proof is_under_root_or_unreported(self)
   found = @find_under(@root, @height, from, size, direction)
 
   // The branches may not lead to the unreported leaf, so it's searched by itself.
@@ -22,21 +32,241 @@ fn Index.find_under(
   size: i128,
   direction: Direction,
 ) -> Cursor? {
-  proved require @is_searchable() and @is_node(id) and @node(id).level == level
+  proved require is_ready(self) and @is_node(id) and @node(id).level == level and size > 0
   decreases level
+
+  claim if result is some(at) {
+    @is_reached(at, from, direction) and @covers(id, u64(@key_at(at)))
+  }
+
+  claim every key: u64 {
+    every spare: u64 {
+      if @is_under(id, key, spare) and spare >= size and direction.leads(from, key) {
+        @is_no_further(result, key, direction)
+      }
+    }
+  }
 
   entries = @nodes.items[id].entries
   nearest = entries.slot_for(from)
+  proof read_node(self, id, from, nearest)
   for step in 0..width {
+    // The slots that have been tried lead to nothing that would do.
+    invariant every key: u64 {
+      every spare: u64 {
+        if @is_under(id, key, spare) and spare >= size and direction.leads(from, key) {
+          if direction is :from_top {
+            slot_with(entries, key) <= nearest - step
+          } else {
+            slot_with(entries, key) >= nearest + step
+          }
+        }
+      }
+    }
+
     slot = if direction is :from_top { nearest - step } else { nearest + step }
     if not 0 <= slot < width { break }
     if entries.spares[slot] < size { continue }
+    proof read_branch(self, id, slot)
     if level == 0 {
+      proof is_in_slot(self, id, slot, entries.keys[slot])
       if direction.leads(from, to: entries.keys[slot]) { return Cursor { node: id, slot } }
     } else if @find_under(entries.items[slot], level - 1, from, size, direction) is some(at) {
+      proof is_in_slot(self, id, slot, u64(@key_at(at)))
       return at
     }
   }
 
   none
+}
+
+spec fn is_ready(index: Index) -> Bool {
+  opaque
+  index.is_searchable() and index.knows_spares()
+}
+
+spec fn Index.is_reached(self, at: Cursor, from: u64, direction: Direction) -> Bool {
+  @owns(at) and @key_at(at) < 1 << 64 and direction.leads(from, u64(@key_at(at)))
+}
+
+spec fn Index.is_no_further(self, found: Cursor?, key: u64, direction: Direction) -> Bool {
+  found is some(at) and if direction is :from_top { key <= @key_at(at) } else { @key_at(at) <= key }
+}
+
+spec fn slot_with(entries: Entries, key: u64) -> Int {
+  opaque
+
+  claim 0 <= result < width
+  claim if key <= entries.highest() {
+    entries.divides_at(result, key)
+  } else {
+    result >= entries.size - 1
+  }
+
+  entries.slot_for(key)
+}
+
+// Whether a search of this node has to find an entry. One of a branch may miss the unreported leaf.
+spec fn Index.is_under(self, id: Id, key: u64, spare: u64) -> Bool {
+  opaque
+  @covers(id, key) and any leaf: Id {
+    @is_leaf(leaf) and @entries(leaf).records(key, spare) and (leaf == id or @unreported != leaf)
+  }
+}
+
+// Whether `seek` passes through this node on its way to a key.
+spec fn Index.covers(self, id: Id, key: u64) -> Bool {
+  opaque
+  @is_node(id) and key <= @node(id).key and every peer: Id {
+    if @are_peers(peer, id) and @node(peer).key < @node(id).key { @node(peer).key < key }
+  }
+}
+
+proof fn is_under_root_or_unreported(index: Index) {
+  require index.is_searchable()
+
+  claim every key: u64 {
+    every spare: u64 {
+      if index.records(key, spare) {
+        index.is_under(index.root, key, spare)
+          or (index.unreported is some(leaf) and index.is_under(leaf, key, spare))
+      }
+    }
+  }
+
+  prove every leaf: Id {
+    if index.is_leaf(leaf) { index.node(leaf).key <= index.highest }
+  } by {
+    is_at_most_highest(index, leaf)
+  }
+}
+
+proof fn is_at_most_highest(index: Index, id: Id) {
+  require index.is_searchable() and index.is_node(id)
+  decreases index.height - index.node(id).level
+
+  claim index.node(id).key <= index.highest
+
+  if index.node(id).parent is some(parent) { is_at_most_highest(index, parent) }
+}
+
+// Whether the slot for a key has at least its spare, and is that entry or leads to it.
+spec fn Index.leads_on(self, id: Id, key: u64, spare: u64) -> Bool {
+  require @is_node(id)
+
+  entries = @entries(id)
+  slot = slot_with(entries, key)
+  key <= entries.highest()
+    and slot < entries.size
+    and spare <= entries.spares[slot]
+    and if @node(id).level == 0 {
+      entries.keys[slot] == key
+    } else {
+      @is_under(entries.items[slot], key, spare)
+    }
+}
+
+proof fn follow_key(index: Index, id: Id, key: u64, spare: u64) {
+  require index.is_searchable()
+    and index.knows_spares()
+    and index.is_node(id)
+    and index.is_under(id, key, spare)
+  decreases Int(index.node(id).level)
+
+  claim index.leads_on(id, key, spare) and spare <= index.entries(id).largest()
+
+  entries = index.entries(id)
+  slot = slot_with(entries, key)
+  unfold index.is_under(id, key, spare)
+  prove entries.size > 0 and key <= entries.highest()
+  read_slot(entries, slot)
+  read_spare(entries, slot)
+  if index.node(id).level > 0 {
+    child = entries.items[slot]
+    read_child(index, id, slot)
+    prove index.covers(child, key)
+    follow_key(index, child, key, spare)
+    prove index.unreported != child
+    read_report(index, child)
+  } else {
+    prove entries.records(key, spare)
+    prove entries.keys[slot] == key
+  }
+}
+
+// The slots on the far side of `nearest` have no key that a search from `from` could want.
+proof fn read_node(index: Index, id: Id, from: u64, nearest: Int) {
+  require is_ready(index) and index.is_node(id) and nearest == index.entries(id).slot_for(from)
+
+  claim every key: u64 {
+    every spare: u64 {
+      if index.is_under(id, key, spare) {
+        slot = slot_with(index.entries(id), key)
+        index.leads_on(id, key, spare)
+          and (key > from or slot <= nearest)
+          and (key < from or slot >= nearest)
+      }
+    }
+  } by {
+    follow_key(index, id, key, spare)
+    slots_are_in_order(index.entries(id), key, from)
+  }
+}
+
+proof fn slots_are_in_order(entries: Entries, key: u64, from: u64) {
+  claim key > from or slot_with(entries, key) <= entries.slot_for(from)
+  claim key < from or slot_with(entries, key) >= entries.slot_for(from)
+}
+
+// A slot with a spare is in use.
+proof fn read_branch(index: Index, id: Id, slot: Int) {
+  require is_ready(index)
+    and index.is_node(id)
+    and 0 <= slot < width
+    and index.entries(id).spares[slot] > 0
+
+  spec node = index.node(id)
+  spec child = node.entries.items[slot]
+
+  claim slot < node.entries.size
+  claim node.level == 0 or (index.is_node(child) and index.node(child).level == node.level - 1)
+
+  if node.level > 0 { read_child(index, id, slot) }
+}
+
+// A key that's found through a slot lies between the keys of the slots on each side.
+proof fn is_in_slot(index: Index, id: Id, slot: Int, found: u64) {
+  require is_ready(index) and index.is_node(id) and 0 <= slot < index.entries(id).size
+  require if index.node(id).level == 0 {
+    found == index.entries(id).keys[slot]
+  } else {
+    index.covers(index.entries(id).items[slot], found)
+  }
+
+  spec entries = index.entries(id)
+
+  claim index.covers(id, found)
+  claim every key: u64 {
+    (key > found or slot_with(entries, key) <= slot)
+      and (key < found or slot_with(entries, key) >= slot)
+  } by {
+    slots_are_in_order(entries, key, found)
+  }
+
+  read_slot(entries, slot)
+  if index.node(id).level > 0 {
+    unfold index.covers(entries.items[slot], found)
+    read_child(index, id, slot)
+    if slot > 0 { read_child(index, id, slot - 1) }
+    prove every peer: Id {
+      if index.are_peers(peer, id) and index.node(peer).key < index.node(id).key {
+        index.node(peer).key < found
+      }
+    } by {
+      read_child(index, peer, index.entries(peer).size - 1)
+    }
+  }
+
+  prove entries.divides_at(slot, found)
+  prove entries.slot_for(found) == slot
 }

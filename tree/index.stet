@@ -38,6 +38,7 @@ type Index {
 
 fn Index.new() -> Index {
   claim result.is_valid() and result.has_none_in(0, 1 << 64)
+  claim result.knows_spares()
 
   var nodes = Arena<Node>.new()
   root = nodes.add(Node { is_leaf: true, level: proof_only(0), key: proof_only(0) })
@@ -118,6 +119,8 @@ fn Index.item_at(self, at: Cursor) -> Id {
 fn Index.key_of(self, at: Cursor) -> u64 {
   proved require @owns(at) and @key_at(at) < 1 << 64
 
+  claim result == @key_at(at)
+
   @nodes.items[at.node].entries.keys[at.slot]
 }
 
@@ -166,9 +169,12 @@ fn Index.set_key(edit self, at: Cursor, key: u64) {
 
   proved require @is_valid() and @owns(at) and old_key < 1 << 64
   proved require @has_none_in(key, old_key) and @has_none_in(old_key + 1, key + 1)
+  proved require @knows_spares()
 
   claim @is_valid() and @owns(at) and @key_at(at) == key
   claim @is_edit_of(was, added: (key, was.entries(at.node).items[at.slot]), removed: old_key)
+  claim @knows_spares()
+  claim @records_edit_of(was, added: (key, was.entries(at.node).spares[at.slot]), removed: old_key)
 
   proof {
     read_slot(@entries(at.node), at.slot)
@@ -180,6 +186,7 @@ fn Index.set_key(edit self, at: Cursor, key: u64) {
   proof {
     leaf_change_keeps_links(old self, self, at.node)
     leaf_change_keeps_others(old self, self, at.node)
+    leaf_change_keeps_spares(old self, self, at.node)
   }
 
   prove @is_edit_of(was, added: (key, was.entries(at.node).items[at.slot]), removed: old_key)
@@ -188,20 +195,28 @@ fn Index.set_key(edit self, at: Cursor, key: u64) {
 
 fn Index.insert(edit self, wanted: Cursor, key: u64, item: Id, spare: u64) -> Cursor {
   proved require @is_valid() and @is_first_from(wanted, key) and key < @key_at(wanted)
+  proved require @knows_spares()
 
   claim @is_valid() and @owns(result) and @key_at(result) == key
   claim @is_edit_of(old self, added: (key, item), removed: none)
+  claim @knows_spares() and @records_edit_of(old self, added: (key, spare), removed: none)
 
   var at = wanted
   if @nodes.items[at.node].entries.size == width {
     @report_spares()
+    prove @is_valid() and identical(@entries(at.node), (old self).entries(at.node))
     @make_room_above(at.node, @height)
+    prove @is_leaf(at.node) and identical(@entries(at.node), (old self).entries(at.node))
     @split(at.node)
+    prove @records_the_same_as(old self) and @has_the_same_as(old self)
     at = @seek(key)
     proof same_leaf_overlaps(old self, wanted, self, at, key)
+    prove @are_peers(at.node, wanted.node)
+    prove @entries(at.node).size < width
   }
 
   @turn_to(at.node)
+  prove @records_the_same_as(old self) and @has_the_same_as(old self)
   @put(at, key, item, spare)
   at
 }
@@ -210,15 +225,18 @@ fn Index.insert(edit self, wanted: Cursor, key: u64, item: Id, spare: u64) -> Cu
 fn Index.put(edit self, at: Cursor, key: u64, item: Id, spare: u64) {
   proved require @is_valid() and @is_first_from(at, key) and key < @key_at(at)
   proved require @entries(at.node).size < width
+  proved require @knows_spares() and @unreported == at.node
 
   claim @is_valid() and @owns(at) and @key_at(at) == key
   claim @is_edit_of(old self, added: (key, item), removed: none)
+  claim @knows_spares() and @records_edit_of(old self, added: (key, spare), removed: none)
 
   proof read_leaves(self)
   @nodes.items[at.node].entries.insert(at.slot, key, item, spare)
   proof {
     leaf_change_keeps_links(old self, self, at.node)
     leaf_change_keeps_others(old self, self, at.node)
+    leaf_change_keeps_spares(old self, self, at.node)
   }
 
   if at.slot == @nodes.items[at.node].entries.size - 1 { @report_highest(at.node) }
@@ -226,9 +244,11 @@ fn Index.put(edit self, at: Cursor, key: u64, item: Id, spare: u64) {
 
 fn Index.remove(edit self, at: Cursor) -> Cursor {
   proved require @is_valid() and @owns(at) and @key_at(at) < 1 << 64
+  proved require @knows_spares()
 
   claim @is_valid() and @is_first_from(result, (old self).key_at(at))
   claim @is_edit_of(old self, added: none, removed: (old self).key_at(at))
+  claim @knows_spares() and @records_edit_of(old self, added: none, removed: (old self).key_at(at))
 
   key = @nodes.items[at.node].entries.keys[at.slot]
   @turn_to(at.node)
@@ -245,10 +265,12 @@ fn Index.take_out(edit self, at: Cursor) {
   spec key = (old self).key_at(at)
 
   proved require @is_valid() and @owns(at) and key < 1 << 64
+  proved require @knows_spares() and @unreported == at.node
 
   claim @is_searchable() and @is_filled_except(at.node) and @root_forks()
   claim @would_go_in(at.node, key) and @entries(at.node).divides_at(at.slot, key)
   claim @is_edit_of(old self, added: none, removed: key)
+  claim @knows_spares() and @records_edit_of(old self, added: none, removed: key)
 
   proof {
     read_slot(@entries(at.node), at.slot)
@@ -261,6 +283,7 @@ fn Index.take_out(edit self, at: Cursor) {
   proof {
     leaf_change_keeps_links(old self, self, at.node)
     leaf_change_keeps_others(old self, self, at.node)
+    leaf_change_keeps_spares(old self, self, at.node)
   }
 
   prove @is_edit_of(old self, added: none, removed: key)
@@ -272,25 +295,31 @@ fn Index.take_out(edit self, at: Cursor) {
 fn Index.report_highest(edit self, leaf: Id) {
   proved require @is_linked() and @is_up_to_date_except(leaf)
   proved require @is_leaf(leaf) and @entries(leaf).size > 0
+  proved require @knows_spares()
 
   claim @is_searchable() and @has_the_nodes_of(old self) and @has_the_same_as(old self)
+  claim @knows_spares() and @records_the_same_as(old self)
 
   var child = leaf
   for level in 0..@height {
     invariant @is_linked() and @is_up_to_date_except(child) and @has_the_nodes_of(old self)
     invariant @is_node(child) and @node(child).level == level and @entries(child).size > 0
+    invariant @knows_spares()
 
     child = @report_to_parent(child) else return
   }
 
   @report_root()
   proof keeps_entries(old self, self)
+  proof keeps_records(old self, self)
 }
 
 fn Index.report_root(edit self) {
   proved require @is_linked() and @is_up_to_date_except(@root)
+  proved require @knows_spares()
 
   claim @is_searchable() and @has_the_nodes_of(old self)
+  claim @knows_spares()
 
   prove every peer: Id {
     if @are_peers(peer, @root) { peer == @root }
@@ -307,9 +336,11 @@ fn Index.report_to_parent(edit self, child: Id) -> Id? {
 
   proved require @is_linked() and @is_up_to_date_except(child)
   proved require @is_node(child) and child != @root
+  proved require @knows_spares()
 
   claim @is_linked() and @is_up_to_date_except(result) and @has_the_nodes_of(was)
   claim result is none or result == was.node(child).parent
+  claim @knows_spares()
 
   parent = @nodes.items[child].parent else never
   slot = @nodes.items[parent].entries.slot_of(child)
@@ -327,5 +358,6 @@ fn Index.report_to_parent(edit self, child: Id) -> Id? {
   prove @parents_have_children()
   proof reporting_keeps_order(was, self, child, parent)
   proof keeps_neighbors(was, self)
+  proof key_change_keeps_spares(was, self, child, parent, slot)
   if slot == @nodes.items[parent].entries.size - 1 { parent } else { none }
 }

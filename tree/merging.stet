@@ -6,8 +6,10 @@ part of tree
 fn Index.rebalance(edit self, leaf: Id) {
   proved require @is_searchable() and @is_filled_except(leaf) and @root_forks()
   proved require @is_leaf(leaf) and @height > 0
+  proved require @is_reported()
 
   claim @is_valid() and @has_the_same_as(old self)
+  claim @is_reported() and @records_the_same_as(old self)
 
   var small = leaf
   for level in 0..@height {
@@ -28,10 +30,12 @@ fn Index.rebalance(edit self, leaf: Id) {
 fn Index.refill(edit self, small: Id) -> Id {
   proved require @is_searchable() and @is_filled_except(small) and @root_forks()
   proved require @is_node(small) and small != @root
+  proved require @is_reported()
 
   claim @is_searchable() and @is_filled_except(result) and @has_the_same_as(old self)
   claim @height == old @height and (@root_forks() or result == @root)
   claim @is_node(result) and @node(result).level == (old self).node(small).level + 1
+  claim @is_reported() and @records_the_same_as(old self)
 
   parent = @nodes.items[small].parent else never
   siblings = @nodes.items[parent].entries
@@ -57,11 +61,15 @@ fn Index.even_out(edit self, left: Id, right: Id, parent: Id, slot: Int) {
 
   proved require @is_searchable() and pair.is_at(slot, self)
   proved require @entries(left).size + @entries(right).size >= width
+  proved require @is_reported()
 
   claim @is_searchable() and @has_the_same_as(was) and pair.is_refilled(was, self)
+  claim @is_reported() and @records_the_same_as(was)
 
   proof {
     read_pair(self, pair, slot)
+    read_spare(@entries(parent), slot)
+    read_spare(@entries(parent), slot + 1)
     read_slot(@entries(parent), slot)
   }
 
@@ -80,6 +88,7 @@ fn Index.even_out(edit self, left: Id, right: Id, parent: Id, slot: Int) {
   prove pair.is_in(self)
   prove every id: Id { id == right or pair.keeps_node(id, was, self) }
   proof regrouping_is_safe(pair, was, self)
+  proof regrouping_keeps_spares(pair, was, self)
 }
 
 fn Index.merge(edit self, left: Id, right: Id, parent: Id, slot: Int) {
@@ -88,11 +97,15 @@ fn Index.merge(edit self, left: Id, right: Id, parent: Id, slot: Int) {
 
   proved require @is_searchable() and pair.is_at(slot, self)
   proved require min_size <= @entries(left).size + @entries(right).size <= width
+  proved require @is_reported()
 
   claim @is_searchable() and @has_the_same_as(was) and pair.is_refilled(was, self)
+  claim @is_reported() and @records_the_same_as(was)
 
   proof {
     read_pair(self, pair, slot)
+    read_spare(@entries(parent), slot)
+    read_spare(@entries(parent), slot + 1)
     read_slot(@entries(parent), slot)
     read_slot(@entries(parent), slot + 1)
   }
@@ -123,14 +136,17 @@ fn Index.merge(edit self, left: Id, right: Id, parent: Id, slot: Int) {
   prove pair.is_in(self)
   prove every id: Id { id == right or pair.keeps_node(id, was, self) }
   proof regrouping_is_safe(pair, was, self)
+  proof regrouping_keeps_spares(pair, was, self)
 }
 
 // Replaces the root by its only child.
 fn Index.remove_root(edit self) {
   proved require @is_searchable() and @is_filled_except(@root)
   proved require @height > 0 and @entries(@root).size == 1
+  proved require @is_reported()
 
   claim @is_valid() and @has_the_same_as(old self)
+  claim @is_reported() and @records_the_same_as(old self)
 
   proof {
     read_child(self, @root, 0)

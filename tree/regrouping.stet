@@ -17,6 +17,7 @@ fn Index.share(edit self, left: Id, right: Id, left_size: Int) {
   claim @has_the_levels_of(was) and @entries(left).is_before(@entries(right))
   claim @entries(left).size == left_size and @entries(right).size == right_size
   claim have_the_same(@entries(left), @entries(right), was.entries(left), was.entries(right))
+  claim record_the_same(@entries(left), @entries(right), was.entries(left), was.entries(right))
   claim every id: Id {
     if @is_node(id) {
       (id == left or id == right or identical(@entries(id), was.entries(id)))

@@ -6,34 +6,101 @@
 part of tree
 
 fn Index.set_spare(edit self, at: Cursor, spare: u64) {
-  proved require @is_valid() and @owns(at) and @key_at(at) < 1 << 64
+  spec was = old self
 
+  proved require @is_valid() and @knows_spares() and @owns(at) and @key_at(at) < 1 << 64
+
+  claim @is_valid() and @knows_spares() and @has_the_same_as(was) and @has_the_cursors_of(was)
+  claim @records_edit_of(was, added: (u64(was.key_at(at)), spare), removed: was.key_at(at))
+
+  proof read_leaf_spare(self, at)
   if @nodes.items[at.node].entries.spares[at.slot] == spare { return }
   @turn_to(at.node)
-  @nodes.items[at.node].entries.set_spare(at.slot, spare)
+  spec turned = self
+  @write_spare(at.node, at.slot, spare)
+  proof leaf_change_keeps_spares(turned, self, at.node)
 }
 
 // Makes this the leaf whose spares may change.
 fn Index.turn_to(edit self, leaf: Id) {
-  proved require @is_searchable() and @is_leaf(leaf)
+  proved require @is_searchable() and @knows_spares() and @is_leaf(leaf)
+
+  claim @is_searchable() and @has_the_nodes_of(old self) and @has_the_same_as(old self)
+  claim @knows_spares() and @unreported == leaf and @records_the_same_as(old self)
 
   if @unreported == leaf { return }
   @report_spares()
+  spec reported = self
   @unreported = leaf
+  proof {
+    keeps_entries(old self, self)
+    keeps_records(old self, self)
+  }
 }
 
 // Passes the unreported leaf's largest spare up to each ancestor that it makes a difference to.
 fn Index.report_spares(edit self) {
-  proved require @is_searchable()
+  proved require @is_searchable() and @knows_spares()
 
-  var child = @unreported else return
-  @unreported = none
-  for _ in 0..@height {
-    parent = @nodes.items[child].parent else never
-    slot = @nodes.items[parent].entries.slot_for(@nodes.items[child].entries.highest())
-    spare = @nodes.items[child].entries.most_spare()
-    if @nodes.items[parent].entries.spares[slot] == spare { return }
-    @nodes.items[parent].entries.set_spare(slot, spare)
-    child = parent
+  claim @is_searchable() and @has_the_nodes_of(old self) and @has_the_same_as(old self)
+  claim @is_reported() and @records_the_same_as(old self)
+
+  var stale = @unreported
+  for level in 0..@height {
+    invariant @is_searchable() and @has_the_nodes_of(old self) and is_reported_except(@nodes, stale)
+    invariant if stale is some(id) { @is_node(id) and @node(id).level == level }
+
+    stale = @report_spare(stale else break)
   }
+
+  @unreported = none
+  proof {
+    keeps_entries(old self, self)
+    keeps_records(old self, self)
+  }
+}
+
+// Returns the parent if that changes what it has for this child.
+fn Index.report_spare(edit self, child: Id) -> Id? {
+  spec was = old self
+
+  proved require @is_searchable() and is_reported_except(@nodes, child)
+  proved require @is_node(child) and child != @root
+
+  claim @is_searchable() and is_reported_except(@nodes, result) and @has_the_nodes_of(was)
+  claim result is none or result == was.node(child).parent
+
+  parent = @nodes.items[child].parent else never
+  slot = @nodes.items[parent].entries.slot_for(@nodes.items[child].entries.highest())
+  proof {
+    read_slot(@entries(parent), slot)
+    read_spare(@entries(parent), slot)
+  }
+
+  prove @entries(parent).keys[slot] == @node(child).key
+  spare = @nodes.items[child].entries.most_spare()
+  if @nodes.items[parent].entries.spares[slot] == spare { return none }
+  @write_spare(parent, slot, spare)
+  parent
+}
+
+fn Index.write_spare(edit self, changed: Id, slot: Int, spare: u64) {
+  spec was = old self
+
+  proved require @is_searchable() and @is_node(changed) and 0 <= slot < @entries(changed).size
+
+  claim @is_searchable() and @has_the_same_as(was) and @differs_in_spares_of(changed, was)
+  claim every k: u64 {
+    every s: u64 {
+      @entries(changed).records(k, s)
+        == if k == was.entries(changed).keys[slot] {
+          s == spare
+        } else {
+          was.entries(changed).records(k, s)
+        }
+    }
+  }
+
+  @nodes.items[changed].entries.set_spare(slot, spare)
+  proof spare_change_keeps_links(was, self, changed)
 }

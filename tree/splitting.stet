@@ -8,11 +8,13 @@ fn Index.make_room_above(edit self, child: Id, levels_above: Height) {
 
   proved require @is_valid() and @is_node(child) and @entries(child).size == width
   proved require levels_above == @height - @node(child).level
+  proved require @is_reported()
   decreases levels_above
 
   claim @is_searchable() and @is_filled_except(@root) and @has_the_same_as(was)
   claim @keeps_levels_below(was.node(child).level + 1, was) and @has_room_above(child)
   claim @root_forks() or @node(child).parent == @root
+  claim @is_reported() and @records_the_same_as(was)
 
   if levels_above == 0 { return @add_root() }
   parent = @nodes.items[child].parent else never
@@ -28,8 +30,10 @@ fn Index.split(edit self, left: Id) {
   proved require @is_searchable() and @is_filled_except(@root)
   proved require @has_room_above(left) and @entries(left).size == width
   proved require @root_forks() or @node(left).parent == @root
+  proved require @is_reported()
 
   claim @is_valid() and @has_the_same_as(was) and @keeps_levels_below(was.node(left).level, was)
+  claim @is_reported() and @records_the_same_as(was)
   claim every child: Id {
     if was.lists(left, child) { @has_room_above(child) }
   }
@@ -44,6 +48,7 @@ fn Index.split(edit self, left: Id) {
   slot = @nodes.items[parent].entries.slot_of(left)
   proof {
     read_slot(@entries(parent), slot)
+    read_spare(@entries(parent), slot)
     read_child(self, parent, slot)
   }
 
@@ -61,10 +66,27 @@ fn Index.split(edit self, left: Id) {
   prove identical(@entries(parent), was.entries(parent))
   prove slot == 0 or @entries(parent).keys[slot - 1] < @entries(left).lowest()
 
+  prove every k: u64 {
+    every s: u64 {
+      (@entries(left).records(k, s) or @entries(right).records(k, s))
+        == was.entries(left).records(k, s)
+    }
+  }
+
   @nodes.items[parent].entries.set_key(slot, @nodes.items[left].entries.highest())
   @nodes.items[parent].entries.set_spare(slot, @nodes.items[left].entries.most_spare())
   (key, spare) = (@nodes.items[right].entries.highest(), @nodes.items[right].entries.most_spare())
   @nodes.items[parent].entries.insert(slot + 1, key, right, spare)
+  spec listed = @entries(parent)
+  prove every k: u64 {
+    every s: u64 {
+      listed.records(k, s)
+        == ((k == shared.entries(left).highest() and s == shared.entries(left).largest())
+          or (k == shared.entries(right).highest() and s == shared.entries(right).largest())
+          or (was.entries(parent).records(k, s) and k != was.node(left).key))
+    }
+  }
+
   @nodes.items[left].key = proof_only(@nodes.items[left].entries.highest())
   if @nodes.items[left].next is some(next) { @nodes.items[next].previous = right }
   @nodes.items[left].next = right
@@ -72,18 +94,22 @@ fn Index.split(edit self, left: Id) {
   spec pair = Pair { left, right, parent }
   prove identical(@entries(left), shared.entries(left))
     and identical(@entries(right), shared.entries(right))
+  prove identical(@entries(parent), listed)
   prove pair.is_in(was) and pair.is_in(self)
   prove every id: Id { id == right or pair.keeps_node(id, was, self) }
   proof regrouping_is_safe(pair, was, self)
+  proof regrouping_keeps_spares(pair, was, self)
   proof peers_are_apart(was, left)
 }
 
 fn Index.add_root(edit self) {
   proved require @is_valid() and @entries(@root).size == width
+  proved require @is_reported()
 
   claim @is_searchable() and @is_filled_except(@root) and @has_the_same_as(old self)
   claim @keeps_levels_below(@height, old self) and @height == old @height + 1
   claim @has_room_above(old @root) and @node(old @root).parent == @root
+  claim @is_reported() and @records_the_same_as(old self)
 
   proof has_room_to_grow(self)
   child = @root
