@@ -75,7 +75,6 @@ internal fn Entries.highest(self) -> u64 {
 internal fn Entries.most_spare(self) -> u64 {
   claim result == @largest()
 
-  proof is_largest(@spares)
   var most: u64 = 0
   for spare in @spares { most = max(most, spare) }
   most
@@ -326,7 +325,6 @@ internal proof fn read_spare(entries: Entries, slot: Int) {
 internal proof fn read_largest(entries: Entries) {
   claim entries.largest() == 0 or any key: u64 { entries.records(key, entries.largest()) }
 
-  is_largest(entries.spares)
   prove every slot in 0..Int(entries.size) {
     entries.records(entries.keys[slot], entries.spares[slot])
   }

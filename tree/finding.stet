@@ -177,7 +177,6 @@ proof fn follow_key(index: Index, id: Id, key: u64, spare: u64) {
 
   entries = index.entries(id)
   slot = slot_with(entries, key)
-  unfold index.is_under(id, key, spare)
   prove entries.size > 0 and key <= entries.highest()
   read_slot(entries, slot)
   read_spare(entries, slot)
@@ -187,10 +186,8 @@ proof fn follow_key(index: Index, id: Id, key: u64, spare: u64) {
     prove index.covers(child, key)
     follow_key(index, child, key, spare)
     prove index.unreported != child
-    read_report(index, child)
   } else {
     prove entries.records(key, spare)
-    prove entries.keys[slot] == key
   }
 }
 
@@ -209,7 +206,6 @@ proof fn read_node(index: Index, id: Id, from: u64, nearest: Int) {
     }
   } by {
     follow_key(index, id, key, spare)
-    slots_are_in_order(index.entries(id), key, from)
   }
 }
 

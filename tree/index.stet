@@ -279,14 +279,12 @@ fn Index.take_out(edit self, at: Cursor) {
 
   prove @would_go_in(at.node, key)
   @nodes.items[at.node].entries.remove(at.slot)
-  proof read_ends(@entries(at.node))
   proof {
     leaf_change_keeps_links(old self, self, at.node)
     leaf_change_keeps_others(old self, self, at.node)
     leaf_change_keeps_spares(old self, self, at.node)
   }
 
-  prove @is_edit_of(old self, added: none, removed: key)
   prove @would_go_in(at.node, key)
   if at.slot > 0 and at.slot == @nodes.items[at.node].entries.size { @report_highest(at.node) }
 }
@@ -304,7 +302,6 @@ fn Index.report_highest(edit self, leaf: Id) {
   for level in 0..@height {
     invariant @is_linked() and @is_up_to_date_except(child) and @has_the_nodes_of(old self)
     invariant @is_node(child) and @node(child).level == level and @entries(child).size > 0
-    invariant @knows_spares()
 
     child = @report_to_parent(child) else return
   }
@@ -320,10 +317,6 @@ fn Index.report_root(edit self) {
 
   claim @is_searchable() and @has_the_nodes_of(old self)
   claim @knows_spares()
-
-  prove every peer: Id {
-    if @are_peers(peer, @root) { peer == @root }
-  }
 
   @highest = @nodes.items[@root].entries.highest()
   @nodes.items[@root].key = proof_only(@highest)

@@ -72,11 +72,7 @@ fn Index.report_spare(edit self, child: Id) -> Id? {
 
   parent = @nodes.items[child].parent else never
   slot = @nodes.items[parent].entries.slot_for(@nodes.items[child].entries.highest())
-  proof {
-    read_slot(@entries(parent), slot)
-    read_spare(@entries(parent), slot)
-  }
-
+  proof read_slot(@entries(parent), slot)
   prove @entries(parent).keys[slot] == @node(child).key
   spare = @nodes.items[child].entries.most_spare()
   if @nodes.items[parent].entries.spares[slot] == spare { return none }

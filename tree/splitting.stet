@@ -64,7 +64,6 @@ fn Index.split(edit self, left: Id) {
   prove @entries(left).lowest() == was.entries(left).lowest()
   prove @entries(right).highest() == was.entries(left).highest()
   prove identical(@entries(parent), was.entries(parent))
-  prove slot == 0 or @entries(parent).keys[slot - 1] < @entries(left).lowest()
 
   prove every k: u64 {
     every s: u64 {

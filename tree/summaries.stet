@@ -94,8 +94,6 @@ proof fn read_leaf_spare(index: Index, at: Cursor) {
   claim every spare: u64 {
     index.records(entries.keys[at.slot], spare) == (spare == entries.spares[at.slot])
   }
-
-  read_spare(entries, at.slot)
 }
 
 // The unreported leaf may have any spares.
@@ -160,9 +158,6 @@ proof fn key_change_keeps_spares(was: Index, now: Index, child: Id, parent: Id, 
     if now.is_node(id) and now.unreported != id and now.node(id).parent is some(above) {
       now.is_node(above) and now.entries(above).records(now.node(id).key, now.entries(id).largest())
     }
-  } by {
-    read_report(was, id)
-    prove was.are_ordered(id, child) and was.are_ordered(child, id)
   }
 }
 
