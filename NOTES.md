@@ -19,7 +19,6 @@ None.
 ## Other rules
 - A size of zero is rejected, even as `resize`'s new size, and a size is never rounded up to a page.
 - A call that is wrong in several ways reports a bad address or size first, and an unmapped page before an occupied one. `resize` reports `:guard_gap` after all of those, and before `:offset_overflow`.
-- `:bad_alignment` comes just after a bad address or size, even when nothing needs searching, and `:no_space` ranks where `:occupied` does.
 - A file offset or a stack's room needn't be a multiple of the page size. A call is rejected if some byte's offset or room wouldn't fit in 64 bits.
 - `protect`, `resize`, `resize_anywhere` and `move` may span several regions, but are rejected if any page that they name is unmapped.
 - A stack's limit moves with it, and any piece of a stack with a hole beneath it can grow, down to that limit or to the guard gap above the next region.

@@ -1,7 +1,7 @@
 # regionmap
-A map of a process's memory regions, for an emulator. You place, resize, move and protect pages at addresses that you choose, and the map splits and joins its regions to match. On a fault, it says what belongs at that page, extends a stack, or says why the access is refused.
+A map of a process's memory regions, for an emulator. You place, resize, move and protect pages at addresses that you choose or that it finds for you, and the map splits and joins its regions to match. On a fault, it says what belongs at that page, extends a stack, or says why the access is refused.
 
-Add it with `stet add DIR mem/regionmap`, where DIR is this folder. That takes about a minute, since it proves that no call panics or runs forever.
+Add it with `stet add DIR mem/regionmap`, where DIR is this folder. That takes about three minutes, since it proves that no call panics or runs forever.
 
 ```stet
 import mem/regionmap { RegionMap, read_execute, read_write }
@@ -24,7 +24,7 @@ fn main() {
 That prints `fill 501000 from file(3, 12288)`. demo/main.stet is a small fault handler to start from, and demo/expected.txt is what it prints. Build it with `stet build demo/main.stet -o tmp/demo`.
 
 ## Calls
-Addresses and sizes are in bytes, and have to be multiples of the page size, apart from an address that's looked up or faults. All 2^64 addresses can be used, so a `Region` has a `first` and a `last` address, as well as its `permissions` and `source`.
+Addresses and sizes are in bytes, and have to be multiples of the page size, apart from an address that's looked up or faults, and the ends of a search's window. All 2^64 addresses can be used, so a `Region` has a `first` and a `last` address, as well as its `permissions` and `source`.
 
 | Call | What it does |
 |-|-|
@@ -33,11 +33,14 @@ Addresses and sizes are in bytes, and have to be multiples of the page size, apa
 | `protect(start, size, permissions)` | Changes the permissions of mapped pages. |
 | `resize(start, size, new_size)` | Shrinks a run of mapped pages, or grows it in place, into more of its last page's source. |
 | `move(start, size, to)` | Moves mapped pages, even partly onto themselves. It takes `if_occupied` too. |
+| `place_anywhere(size, permissions, source, search)` | Maps pages where `find` would say, and returns their start. |
+| `resize_anywhere(start, size, new_size, search)` | Resizes a run of mapped pages, moves it if it has to, and returns its start. |
+| `find(size, search)` | Gives the highest or lowest start for that many spare bytes, and changes nothing. |
 | `fault(address, access)` | Says what a `:load`, `:store` or `:fetch` means, and extends a stack if that's the answer. |
 | `decide(address, access)` | Gives the same answer, and changes nothing. |
 | `region_at(address)`, `regions(from)`, `region_count()` | Read the map. `region.source_at(address)` gives one byte's source. |
 
-The first five fail with an `Error` that says why, and then nothing has changed. A map is an ordinary value, so to fork a process, copy it.
+The first eight fail with an `Error` that says why, and then nothing has changed. A map is an ordinary value, so to fork a process, copy it.
 
 | Source | What its first byte shows |
 |-|-|
@@ -54,6 +57,23 @@ The first five fail with an `Error` that says why, and then nothing has changed.
 
 A fault in a hole is only put down to a stack that's the next region above it. If that stack's room reaches address 0, a null pointer extends it too, so place a `no_access` page there.
 
+## Letting the map choose the address
+A search is written as `Search { lowest: 0x10_0000, highest: 0x7f_ffff }`.
+
+| Field | What it says |
+|-|-|
+| `lowest`, `highest` | The window. Both ends are included, and may be at any byte. |
+| `alignment` | A power of two. By default, pages are only aligned to the page size. |
+| `direction` | `:from_top`, the default, gives the highest start that fits, and `:from_bottom` the lowest. |
+
+A start fits if it's a multiple of the page size and the alignment, and every page asked for is spare and wholly inside the window. A page is spare if it's free, unless the next region above it is a stack and any of the page's bytes is at or above that stack's limit less the guard gap. So a stack with no limit keeps the whole hole beneath it.
+
+A stack that's given to `place_anywhere` needs more: its room and then a guard gap, beneath its start, also have to lie in spare pages inside the window. So give it a real limit.
+
+`resize_anywhere` is an ordinary `resize` if it shrinks or keeps the size, whatever the window. So is growing, if all the added pages are spare and inside the window, whatever the alignment, and a stack that grows that way can still fail with `:guard_gap`. Otherwise, even where growing in place would pass the top of the address space, it searches for the whole new size as though the old pages had been removed, and moves and grows them in one step. A run with any page of a stack never moves, and gets `:no_space` instead.
+
+`:no_space` means that no start fits, as when `lowest` is above `highest`. `:bad_alignment` means that the alignment isn't a power of two, and is given even when nothing needs searching. A call that's wrong in several ways reports a bad address or size first, and then `:bad_alignment`. After those, `place_anywhere` reports `:offset_overflow` and then `:no_space`, and `resize_anywhere` reports `:unmapped`, `:no_space`, `:guard_gap` and `:offset_overflow`, in that order.
+
 ## The guard gap beneath a stack
 A `resize` that grows fails with `:guard_gap` if the next region above its new pages is a stack, and fewer free bytes than the guard gap would be left beneath that stack's first address. That holds for any source and any permissions, except that a piece of a stack may grow toward another piece of the same stack, to refill a hole. It also fails that way if a stack's new pages would be in the guard gap above the region below them, even when they refill a hole.
 
@@ -64,33 +84,37 @@ Shrinking, or keeping the size, is never rejected for the gap. `place` and `move
 ## Speed and memory
 The regions are in a B+ tree. A fault takes time in the logarithm of their number, and any other change also takes time for each region in the pages that it names, even if it's rejected. So to grow a run of many regions, give `resize` just its last page. These are nanoseconds a call at random addresses, on one core of a Xeon server.
 
-| Regions | fault | protect | resize | move |
-|-:|-:|-:|-:|-:|
-| 1,000 | 28 | 90 | 65 | 120 |
-| 65,536 | 80 | 150 | 170 | 250 |
-| 1,000,000 | 250 | 350 | 400 | 440 |
+| Regions | fault | protect | resize | move | find |
+|-:|-:|-:|-:|-:|-:|
+| 1,000 | 20 | 100 | 75 | 125 | 80 |
+| 65,536 | 80 | 210 | 190 | 300 | 180 |
+| 1,000,000 | 250 | 430 | 480 | 670 | 380 |
 
 To time it yourself, run `stet build bench/main.stet -o tmp/bench && tmp/bench 1000 65536 1000000`.
 
-A region usually takes 80 to 100 bytes, and about 150 if removals have thinned the tree. While it runs, `move` takes about 50 more for each region that it moves. The map reuses memory after a removal but doesn't give it back, and a copy takes as much as the original. So a map that once had a million regions costs 100 MB for each fork, even when it has only one left.
+A search also takes time in the logarithm of the number of regions, in either direction, however many holes are too small or kept for stacks, and also straight after a change. Only a hole that's large enough but fails on alignment adds time of its own, about 250 ns among a million regions. So if all million holes are like that, a search takes a quarter of a second. `place_anywhere` is a search and a `place`, and a `resize_anywhere` that moves is up to two searches, a `move` and a `place`.
+
+A region usually takes 90 to 120 bytes, and about 190 if removals have thinned the tree. While it runs, `move` or `resize_anywhere` takes about 50 more for each region that it moves. The map reuses memory after a removal but doesn't give it back, and a copy takes as much as the original. So a map that once had a million regions costs 120 MB for each fork, even when it has only one left.
 
 ## What's proved, and what's only tested
-Proved, for every map that you can make, and any addresses and sizes:
+Proved, for every map that you can make, and any addresses, sizes, windows and alignments:
 - **Joining.** No two regions overlap. Two neighboring addresses are in one region exactly when their permissions match and their sources continue without a break.
-- **What a call leaves.** After `place`, `remove`, `protect`, `resize` or `move`, each address that it named has the permissions and shows the source byte that it should, and every other address is as it was. So splitting, joining or moving a region never changes which byte it shows.
-- **When a call succeeds.** Each of those five succeeds exactly when its request is valid. Otherwise it gives a true reason, and changes nothing.
+- **What a call leaves.** After `place`, `remove`, `protect`, `resize`, `move`, `place_anywhere` or `resize_anywhere`, each address that it named or chose has the permissions and shows the source byte that it should, and every other address is as it was. So splitting, joining or moving a region never changes which byte it shows.
+- **When a call succeeds.** Each of those seven, and `find`, succeeds exactly when its request is valid and there's space for it. Otherwise it gives a true reason, and changes nothing.
+- **Searching.** `find`, `place_anywhere` and a `resize_anywhere` that moves give the highest or lowest start that fits, whatever calls came before. They give `:no_space` only if none does, or if a stack would have to move. `resize_anywhere` stays in place exactly when the rules above say so. `find` never allocates.
+- **A stack's room.** After `place_anywhere` or `resize_anywhere`, every fault that would have extended a stack still extends it by the same pages. A stack that `place_anywhere` has just placed has its whole room free beneath it, and a guard gap beneath that.
 - **Faults.** `decide` gives the page's source and offset, the stack extension or the refusal that the map's regions call for, and never allocates. `fault` gives the same answer, adds just the extension that it reports, and otherwise changes nothing.
-- **The guard gap.** No page that a fault or a `resize` adds to a stack is in the guard gap above another region. No page that either adds is in the guard gap beneath a stack that's the next region above it, unless it's a page of that same stack. `resize` gives `:guard_gap` only for the two causes above. You can still place or move pages into either gap.
+- **The guard gap.** No page that a fault or a `resize` adds to a stack is in the guard gap above another region. No page that a fault, `resize`, `place_anywhere` or `resize_anywhere` adds is in the guard gap beneath a stack that's the next region above it, unless it's a page of that same stack. `resize` gives `:guard_gap` only for the two causes above. `resize_anywhere` gives it exactly when a stack would grow in place in the gap above another region. With `place` or `move`, you can still put pages in either gap.
 - **Reading.** `region_at` finds the region that has an address, `regions` yields each one once and in order, and `region_count` counts them. None of them allocates, so none copies the map.
-- **The tree.** It stays in order, with every leaf at the same depth, and a search finds the right region. With h levels above its leaves, it has at least 2 × 4^h regions, unless h is 0.
+- **The tree.** It stays in order, with every leaf at the same depth, and looking up an address finds the right region. With h levels above its leaves, it has at least 2 × 4^h regions, unless h is 0.
 - **Nothing stops the program.** No call on a map panics or runs forever. That doesn't cover running out of memory, and the map sets no limit on its regions, so if a guest mustn't use it all, limit each map's `region_count()` and the number of maps. A limit on the sum of their counts isn't enough, since a map keeps the memory of regions that are gone.
 
-The claims are at the top of each function in regionmap.stet. The terms that they use, such as what an address shows, are in core/terms.stet and at the end of core/regions.stet. That a call doesn't allocate is checked in this package's own build, and not again in your program or for JavaScript.
+The claims are at the top of each function in regionmap.stet. The terms that they use, such as what an address shows, are in core/terms.stet, at the top of core/search_terms.stet and at the end of core/regions.stet. That a call doesn't allocate is checked in this package's own build, and not again in your program or for JavaScript.
 
 Only tested:
 - Which reason a call gives when several are true, and the words of each error.
-- What the named permissions, such as `read_only`, allow, and the default page size and guard gap.
-- How long a call takes, and that the tree reuses its nodes. The tree's height is proved, but not the work that a call does in it. Two scripts use a million regions: one makes calls that span them all, and one checks that each kind of call on a few pages stays quick.
+- What the named permissions, such as `read_only`, allow, the default page size and guard gap, and a search's default alignment and direction.
+- How long a call takes, and that the tree reuses its nodes. The tree's height is proved, but not the work that a call does in it. Three scripts use a million regions: one makes calls that span them all, one checks that each kind of call on a few pages stays quick, and one that a search does, among holes that it can't use.
 - That whoever adds the package gets no warning about it, and that the example above runs. slow/importer.sh tries those, and has to be run by hand.
 
 The tests also compare random calls with two plain models, which call none of the package's code. One is a list of pages, and follows deep trees. The other takes any address and size, valid or not, with regions that are huge or far apart. Both go on using a map and its copy.

@@ -1,6 +1,6 @@
 #!/bin/sh
 # Adds the package to a new program, as a user would, and releases README.md's example.
-# `stet add` proves the package's promises afresh, without proofs/found/, which takes a minute or so.
+# `stet add` proves the package's promises afresh, without proofs/found/, which takes a few minutes.
 set -eu
 package=$(cd "$(dirname "$0")/.." && pwd)
 work=$(mktemp -d)
