@@ -1,7 +1,7 @@
 # regionmap
 A map of a process's memory regions, for an emulator. You place, resize, move and protect pages at addresses that you choose or that it finds for you, and the map splits and joins its regions to match. On a fault, it says what belongs at that page, extends a stack, or says why the access is refused.
 
-Add it with `stet add DIR mem/regionmap`, where DIR is this folder. That takes about three minutes, since it proves that no call panics or runs forever.
+Add it with `stet add DIR mem/regionmap`, where DIR is this folder. That takes two or three minutes, since it proves that no call panics or runs forever.
 
 ```stet
 import mem/regionmap { RegionMap, read_execute, read_write }
