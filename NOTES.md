@@ -1,7 +1,9 @@
 # Notes
 
 ## Open questions
-None.
+- **May a hint take a stack's room?** Taken as no. The ticket takes any hint whose pages are free, but rule 10 outranks it. So `place_anywhere` passes over a hint whose pages are kept for a stack's room or its guard gap, or that would leave a new stack without its own room and gap. As in a search, the gap is kept even for a stack that can't grow. The alternative is Linux's, where a hint may stop a stack short of its limit.
+- **Should `find` pass over a hint in a stack's room too?** Taken as no, since it changes nothing, and so the ticket clashes with no rule there. But `find` can then give a hinted start that `place_anywhere` wouldn't use, and a `place` at that start takes the room.
+- **Does a hinted stack's room have to be inside the window?** Taken as no, since the ticket asks that only of the pages themselves, for any source. So such a stack may grow out of the window, unlike one whose start was searched for.
 
 ## Rules that must always hold
 1. An address belongs to at most one region, and a call changes only the addresses that it names or chooses.
@@ -11,10 +13,11 @@ None.
 5. A fault is given the page that belongs at its address if the permissions allow the access, and otherwise the true reason why not.
 6. A call that is rejected, or a fault that is refused, changes nothing.
 7. The tree stays balanced, so a fault is quick however many regions there are, and whatever order they came in.
-8. No address, size, window or alignment makes a call on a map panic or run forever, since an emulator passes them on from its guest.
+8. No address, size, window, alignment or hint makes a call on a map panic or run forever, since an emulator passes them on from its guest.
 9. No page that a `resize` adds lies within the guard gap beneath a stack that's the next region above it, unless it's a page of that same stack.
-10. `place_anywhere` and `resize_anywhere` never take a stack's room. After one, every fault that would have extended a stack still extends it by the same pages, and a stack just placed has the space to grow to its limit.
-11. A search gives the highest or lowest start that fits, and fails for space only if none does, whatever calls came before.
+10. `place_anywhere` and `resize_anywhere` never take a stack's room, even for a hint. After one, every fault that would have extended a stack still extends it by the same pages, and a stack just placed has the space to grow to its limit.
+11. Unless it takes a hint, a search gives the highest or lowest start that fits, and fails for space only if none does, whatever calls came before.
+12. A hint never replaces a mapped page, or makes a call fail that would have succeeded without it. A call that passes over its hint answers just as it would with none.
 
 ## Other rules
 - A size of zero is rejected, even as `resize`'s new size, and a size is never rounded up to a page.
