@@ -2,15 +2,15 @@
 
 import regionmap { Direction, Region, RegionMap, Search, no_access, read_only, read_write }
 
-const top_page: u64 = 0xffff_ffff_ffff_f000
-const from_top: Search = Search { lowest: 0x10_0000, highest: 0x7f_ffff }
-const from_bottom: Search = Search { ..from_top, direction: :from_bottom }
-const everywhere: Search = Search { lowest: 0, highest: u64.max_value() }
+pub const top_page: u64 = 0xffff_ffff_ffff_f000
+pub const from_top: Search = Search { lowest: 0x10_0000, highest: 0x7f_ffff }
+pub const from_bottom: Search = Search { ..from_top, direction: :from_bottom }
+pub const everywhere: Search = Search { lowest: 0, highest: u64.max_value() }
 
-fn empty_map() -> RegionMap { RegionMap.new(guard_gap: 0x1_0000) }
+pub fn empty_map() -> RegionMap { RegionMap.new(guard_gap: 0x1_0000) }
 
 // With the usual room, the stack's limit is 0x70_0000.
-fn map_with_stack(room: u64 = 0xf_f000) -> RegionMap {
+pub fn map_with_stack(room: u64 = 0xf_f000) -> RegionMap {
   var map = empty_map()
   map.place(0x7f_f000, 0x1000, read_write, :stack(room))
   map

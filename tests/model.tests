@@ -180,8 +180,27 @@ fn Model.usable_pages(self, search: Search) -> List<Bool> {
   usable
 }
 
+// A hint's page, if it's aligned, and all the pages from there are free and inside the window.
+fn Model.hinted_page(self, count: Int, search: Search, hint: u64?) -> Int? {
+  offset = try (try hint).checked_sub(@base)
+  start = Int(offset / @page_size)
+  if start + count > @pages.size or @address(start) % search.alignment != 0 { return none }
+  for page in start..start + count {
+    last = @address(page) + (@page_size - 1)
+    if @pages[page] is not none or @address(page) < search.lowest or last > search.highest {
+      return none
+    }
+  }
+
+  start
+}
+
+pub fn Model.find(self, count: Int, search: Search, hint: u64?) -> Int fails Error {
+  @hinted_page(count, search, hint) else @best_page(count, search)
+}
+
 // The window has to be within the model's pages, and the alignment a power of two.
-pub fn Model.find(self, count: Int, search: Search, bytes_beneath: i128 = 0) -> Int fails Error {
+fn Model.best_page(self, count: Int, search: Search, bytes_beneath: i128 = 0) -> Int fails Error {
   usable = @usable_pages(search)
   var starts = List<Int>()
   for page in 0..=@pages.size - count {
@@ -197,7 +216,7 @@ pub fn Model.place_anywhere(edit self, count: Int, first: Entry, search: Search)
     fails Error {
   if shifted(first.source, i128(count) * @page_size - 1) is none { fail :offset_overflow }
   bytes_beneath = if first.source is :stack(room) { i128(room) + @guard_gap } else { 0 }
-  start = @find(count, search, bytes_beneath)
+  start = @best_page(count, search, bytes_beneath)
   @place(start, count, first, :reject)
   start
 }
@@ -223,7 +242,7 @@ pub fn Model.resize_anywhere(
 
   var emptied = copy self, next = copy self
   emptied.remove(start, count)
-  to = emptied.find(new_count, search)
+  to = emptied.best_page(new_count, search)
   next.move(start, count, to, :reject)
   next.resize(to, count, new_count)
   self = next

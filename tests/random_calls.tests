@@ -65,10 +65,14 @@ fn Trial.any_search(edit self) -> Search {
   }
 }
 
+// Each search is tried both without a hint and with one.
 fn Trial.find(edit self) {
   (count, search) = (@any_count(0) + @rng.below(4), @any_search())
-  expected = choice_of(() => @model.address(@model.find(count, search)))
-  expect choice_of(() => @map.find(@bytes(count), search)) == expected
+  hints: List<u64?> = [none, @any_address()]
+  for hint in hints {
+    expected = choice_of(() => @model.address(@model.find(count, search, hint)))
+    expect choice_of(() => @map.find(@bytes(count), search, hint)) == expected
+  }
 }
 
 fn Trial.place(edit self, page: Int, count: Int) {

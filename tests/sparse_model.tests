@@ -210,9 +210,22 @@ fn SparseModel.check_search(self, size: u64, search: Search) fails Error {
   if search.alignment.count_ones() != 1 { fail :bad_alignment(search.alignment) }
 }
 
-pub fn SparseModel.find(self, size: u64, search: Search, bytes_beneath: i128 = 0) -> u64
-    fails Error {
+// The start of a hint's page, if it's aligned, and the run from there is free and in the window.
+fn SparseModel.hinted_start(self, size: u64, search: Search, hint: u64?) -> u64? {
+  start = i128(try hint) / @page_size * @page_size
+  run = Run { start, end: start + size }
+  is_inside = search.lowest <= run.start and run.end - 1 <= search.highest
+  if start % search.alignment != 0 or not is_inside { return none }
+  if @lowest(run, is_mapped: true) is none { u64(start) } else { none }
+}
+
+pub fn SparseModel.find(self, size: u64, search: Search, hint: u64?) -> u64 fails Error {
   @check_search(size, search)
+  @hinted_start(size, search, hint) else @best_start(size, search)
+}
+
+fn SparseModel.best_start(self, size: u64, search: Search, bytes_beneath: i128 = 0) -> u64
+    fails Error {
   step = max(@page_size, search.alignment)
   var starts = List<u64>()
   for run in @usable_runs(search) {
@@ -234,7 +247,7 @@ pub fn SparseModel.place_anywhere(
 ) -> u64 fails Error {
   @check_search(size, search)
   if shifted(source, size - 1) is none { fail :offset_overflow }
-  start = @find(size, search, if source is :stack(room) { room + @guard_gap } else { 0 })
+  start = @best_start(size, search, if source is :stack(room) { room + @guard_gap } else { 0 })
   @place(start, size, permissions, source, :reject)
   start
 }
@@ -257,7 +270,7 @@ pub fn SparseModel.resize_anywhere(
   @check_mapped(was)
   var emptied = copy self, next = copy self
   if emptied.take_out(was).any(piece => piece.source is :stack(_)) { fail :no_space }
-  to = emptied.find(new_size, search)
+  to = emptied.best_start(new_size, search)
   next.move(start, size, to, :reject)
   next.resize(to, size, new_size)
   self = next

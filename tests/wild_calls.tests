@@ -15,7 +15,7 @@ type Call =
   | resize(u64, u64, u64)
   | move(u64, u64, u64, IfOccupied)
   | fault(u64, Access)
-  | find(u64, Search)
+  | find(u64, Search, u64?)
   | place_anywhere(u64, Permissions, Source, Search)
   | resize_anywhere(u64, u64, u64, Search)
 
@@ -55,10 +55,10 @@ fn Process.make(edit self, call: Call) -> Text {
     )
     :fault(address, access) =>
       fault_outcome(@map.fault(address, access), @model.fault(address, access))
-    :find(size, search) => choice_outcome(
+    :find(size, search, hint) => choice_outcome(
       "find",
-      choice_of(() => @map.find(size, search)),
-      choice_of(() => @model.find(size, search)),
+      choice_of(() => @map.find(size, search, hint)),
+      choice_of(() => @model.find(size, search, hint)),
     )
     :place_anywhere(size, permissions, source, search) => choice_outcome(
       "place_anywhere",
@@ -190,6 +190,11 @@ fn Guest.any_search(edit self) -> Search {
   }
 }
 
+// Half of the calls have a hint, at any byte of the page that their size was chosen for.
+fn Guest.any_hint(edit self, start: u64) -> u64? {
+  if @rng.chance(0.5) { start +% @rng.next() % @page_size } else { none }
+}
+
 // A start and a size. Some are a region's own, or few resizes would find their pages mapped.
 fn Guest.any_run(edit self) -> (u64, u64) {
   if @rng.chance(0.2) and @rng.choice(@regions) is some(region) {
@@ -210,7 +215,7 @@ fn Guest.any_call(edit self) -> Call {
     2 | 3 => :resize(start, size, @any_size(start))
     4 | 5 => :move(start, size, @any_address(), policy)
     6 | 7 => :fault(start +% @rng.next() % @page_size, Access.all[@rng.below(3)])
-    8 => :find(size, @any_search())
+    8 => :find(size, @any_search(), @any_hint(start))
     9 => :place_anywhere(size, permissions, @any_source(start, size), @any_search())
     10 | 11 => :resize_anywhere(start, size, @any_size(start), @any_search())
     else => :place(start, size, permissions, @any_source(start, size), policy)
