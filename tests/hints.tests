@@ -1,6 +1,6 @@
 // Examples of the calls that take a hint.
 
-import regionmap { Direction, Search, read_only, read_write }
+import regionmap { Direction, Search, Source, read_only, read_write }
 import ./choosing { empty_map, everywhere, from_bottom, from_top, map_with_stack, top_page }
 
 test "a hint is rounded down to its page, and is the answer in either direction" {
@@ -50,4 +50,83 @@ test "a hint may be at either end of the address space, and is no error past the
 test "find gives a free hint even in a stack's room, and even if no page is spare" {
   expect map_with_stack().find(0x1000, from_top, hint: 0x78_0000) == 0x78_0000
   expect map_with_stack(room: 0x7f_f000).find(0x1000, from_top, hint: 0x30_0000) == 0x30_0000
+}
+
+test "placing anywhere never replaces the page at its hint" {
+  var map = empty_map()
+  map.place(0x30_1000, 0x1000, read_write, :zeros)
+  expect map.place_anywhere(0x1000, read_only, :zeros, from_top, hint: 0x30_1000) == 0x7f_f000
+  expect map.fault(0x30_1000, :store) is :supply(_)
+}
+
+test "pages join at a hint, and are still rejected if their offsets overflow" {
+  var map = empty_map()
+  map.place(0x20_0000, 0x1000, read_only, :file(3, 0))
+  expect map.place_anywhere(0x1000, read_only, :file(3, 0x1000), from_top, hint: 0x20_1000)
+    == 0x20_1000
+  before = map.regions().list()
+  expect before.size == 1
+  source = Source.file(3, top_page)
+  expect map.place_anywhere(
+    0x2000,
+    read_write,
+    source,
+    from_top,
+    hint: 0x30_0000,
+  ) fails :offset_overflow
+  expect map.regions().list() == before
+}
+
+test "a stack may be placed at a hint, and a page just above it" {
+  var map = empty_map()
+  expect map.place_anywhere(0x1000, read_write, :stack(0x2_0000), from_top, hint: 0x40_0000)
+    == 0x40_0000
+  expect map.place_anywhere(0x1000, read_write, :zeros, from_top, hint: 0x40_1000) == 0x40_1000
+  expect map.region_count() == 2
+}
+
+test "a call that passes over its hint finds space, or doesn't, as it would with none" {
+  var map = empty_map()
+  search = Search { lowest: 0x10_0000, highest: 0x10_1fff }
+  map.place(0x10_1000, 0x1000, read_write, :zeros)
+  before = map.regions().list()
+  expect map.place_anywhere(0x2000, read_write, :zeros, search, hint: 0x10_0000) fails :no_space
+  expect map.regions().list() == before
+  expect map.place_anywhere(0x1000, read_write, :zeros, search, hint: 0x50_0000) == 0x10_0000
+}
+
+test "placing anywhere passes over a hint in a stack's room, or in the gap beneath that" {
+  var map = map_with_stack()
+  hint = u64(each(0x7f_d000, 0x70_0000, 0x6f_0000, 0x6e_f000))
+  expect map.place_anywhere(0x2000, read_write, :zeros, from_bottom, hint) == 0x10_0000
+  expect map.place_anywhere(0x2000, read_write, :zeros, from_bottom, hint: 0x6e_e000) == 0x6e_e000
+  expect map.fault(0x70_0000, :store) is :extend_stack(_)
+}
+
+test "a stack that has reached its limit keeps the gap beneath it from a hint" {
+  var map = map_with_stack(room: 0)
+  expect map.place_anywhere(0x1000, read_write, :zeros, from_bottom, hint: 0x7f_e000) == 0x10_0000
+}
+
+test "a stack is placed at a hint only if it can grow to its limit there" {
+  var map = empty_map()
+  map.place(0x3c_f000, 0x1000, read_write, :zeros)
+  stack = Source.stack(0x2_0000)
+  expect map.place_anywhere(0x1000, read_write, stack, from_top, hint: 0x3f_f000) == 0x7f_f000
+  expect map.place_anywhere(0x1000, read_write, stack, from_top, hint: 0x40_0000) == 0x40_0000
+  expect map.fault(0x3e_0000, :store) is :extend_stack(_)
+}
+
+test "a hinted stack's room may leave the window, but not the address space" {
+  var map = empty_map()
+  hint: u64 = 0x10_0000
+  expect map.place_anywhere(0x1000, read_write, :stack(hint + 1), from_top, hint) == 0x7f_f000
+  expect map.place_anywhere(0x1000, read_write, :stack(hint), from_top, hint) == hint
+  expect map.fault(0, :store) is :extend_stack(_)
+}
+
+test "a heap of 6 GB goes at the low address that was hinted" {
+  var map = empty_map()
+  expect map.place_anywhere(6 << 30, read_write, :zeros, everywhere, hint: 1 << 31) == 1 << 31
+  expect map.region_at(1 << 31)?.last == (8 << 30) - 1
 }

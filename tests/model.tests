@@ -212,11 +212,29 @@ fn Model.best_page(self, count: Int, search: Search, bytes_beneath: i128 = 0) ->
   (if search.direction is :from_top { starts.max() } else { starts.min() }) else fail :no_space
 }
 
-pub fn Model.place_anywhere(edit self, count: Int, first: Entry, search: Search) -> Int
+// Whether pages are spare, and a stack that's placed there could grow to its limit.
+fn Model.leaves_room(self, start: Int, count: Int, source: Source) -> Bool {
+  everywhere = Search { lowest: 0, highest: u64.max_value() }
+  if @usable_pages(everywhere)[start..start + count].has(false) { return false }
+  :stack(room) = source else return true
+  limit = i128(@address(start)) - room
+  for page in 0..start {
+    end = i128(@address(page + 1))
+    if @pages[page] is not none and end + @guard_gap > limit { return false }
+  }
+
+  limit >= 0
+}
+
+pub fn Model.place_anywhere(edit self, count: Int, first: Entry, search: Search, hint: u64?) -> Int
     fails Error {
   if shifted(first.source, i128(count) * @page_size - 1) is none { fail :offset_overflow }
   bytes_beneath = if first.source is :stack(room) { i128(room) + @guard_gap } else { 0 }
-  start = @best_page(count, search, bytes_beneath)
+  start = match @hinted_page(count, search, hint) {
+    some(page) if @leaves_room(page, count, first.source) => page
+    else => @best_page(count, search, bytes_beneath)
+  }
+
   @place(start, count, first, :reject)
   start
 }

@@ -86,8 +86,9 @@ fn Trial.place(edit self, page: Int, count: Int) {
 fn Trial.place_anywhere(edit self, count: Int) {
   (permissions, source, search) = (@any_permissions(), @any_source(@rng.below(3)), @any_search())
   first = Entry { permissions, source }
-  expected = choice_of(() => @model.address(@model.place_anywhere(count, first, search)))
-  expect choice_of(() => @map.place_anywhere(@bytes(count), permissions, source, search))
+  hint: u64? = if @rng.chance(0.5) { @any_address() } else { none }
+  expected = choice_of(() => @model.address(@model.place_anywhere(count, first, search, hint)))
+  expect choice_of(() => @map.place_anywhere(@bytes(count), permissions, source, search, hint))
     == expected
 }
 

@@ -238,16 +238,30 @@ fn SparseModel.best_start(self, size: u64, search: Search, bytes_beneath: i128 =
   (if search.direction is :from_top { starts.max() } else { starts.min() }) else fail :no_space
 }
 
+// Whether a run is spare, and a stack that's placed there could grow to its limit.
+fn SparseModel.leaves_room(self, run: Run, source: Source) -> Bool {
+  spare = @usable_runs(Search { lowest: 0, highest: u64.max_value() })
+  if not spare.any(other => other.start <= run.start and run.end <= other.end) { return false }
+  :stack(room) = source else return true
+  beneath = Run { start: max(run.start - room - @guard_gap, 0), end: run.start }
+  room <= run.start and @lowest(beneath, is_mapped: true) is none
+}
+
 pub fn SparseModel.place_anywhere(
   edit self,
   size: u64,
   permissions: Permissions,
   source: Source,
   search: Search,
+  hint: u64?,
 ) -> u64 fails Error {
   @check_search(size, search)
   if shifted(source, size - 1) is none { fail :offset_overflow }
-  start = @best_start(size, search, if source is :stack(room) { room + @guard_gap } else { 0 })
+  start = match @hinted_start(size, search, hint) {
+    some(hinted) if @leaves_room(@run(hinted, size), source) => hinted
+    else => @best_start(size, search, if source is :stack(room) { room + @guard_gap } else { 0 })
+  }
+
   @place(start, size, permissions, source, :reject)
   start
 }

@@ -16,7 +16,7 @@ type Call =
   | move(u64, u64, u64, IfOccupied)
   | fault(u64, Access)
   | find(u64, Search, u64?)
-  | place_anywhere(u64, Permissions, Source, Search)
+  | place_anywhere(u64, Permissions, Source, Search, u64?)
   | resize_anywhere(u64, u64, u64, Search)
 
 type Process { map: RegionMap, model: SparseModel }
@@ -60,10 +60,10 @@ fn Process.make(edit self, call: Call) -> Text {
       choice_of(() => @map.find(size, search, hint)),
       choice_of(() => @model.find(size, search, hint)),
     )
-    :place_anywhere(size, permissions, source, search) => choice_outcome(
+    :place_anywhere(size, permissions, source, search, hint) => choice_outcome(
       "place_anywhere",
-      choice_of(() => @map.place_anywhere(size, permissions, source, search)),
-      choice_of(() => @model.place_anywhere(size, permissions, source, search)),
+      choice_of(() => @map.place_anywhere(size, permissions, source, search, hint)),
+      choice_of(() => @model.place_anywhere(size, permissions, source, search, hint)),
     )
     :resize_anywhere(start, size, new_size, search) => choice_outcome(
       "resize_anywhere",
@@ -216,7 +216,13 @@ fn Guest.any_call(edit self) -> Call {
     4 | 5 => :move(start, size, @any_address(), policy)
     6 | 7 => :fault(start +% @rng.next() % @page_size, Access.all[@rng.below(3)])
     8 => :find(size, @any_search(), @any_hint(start))
-    9 => :place_anywhere(size, permissions, @any_source(start, size), @any_search())
+    9 => :place_anywhere(
+      size,
+      permissions,
+      @any_source(start, size),
+      @any_search(),
+      @any_hint(start),
+    )
     10 | 11 => :resize_anywhere(start, size, @any_size(start), @any_search())
     else => :place(start, size, permissions, @any_source(start, size), policy)
   }
