@@ -65,6 +65,14 @@ fn measure(count: Size) {
     }
   })
 
+  time("hint", calls, () => {
+    for start in picks {
+      hint = start + 4 * page
+      search = Search { lowest: 0, highest: u64.max_value() }
+      if map.find(4 * page, search, hint) != hint { panic("the hint was passed over") }
+    }
+  })
+
   if map.region_count() != count { panic("the regions weren't joined again") }
   time("remove", count, () => {
     for start in starts { map.remove(start, 4 * page) }

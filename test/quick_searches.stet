@@ -43,6 +43,18 @@ fn use_one_hole(edit map: RegionMap, stack: u64, search: Search) {
   map.place(stack, page, read_write, :stack(stack))
 }
 
+// Tries hints at the three spare pages beneath a region of zeros.
+fn use_hints(edit map: RegionMap, zeros: u64, search: Search) {
+  hint = zeros - 3 * page
+  check(map.find(3 * page, search, hint) == hint, "a free hint is found")
+  check(map.place_anywhere(page, read_write, :zeros, search, hint) == hint, "a free hint is used")
+  map.remove(hint, page)
+
+  // These pages, and this stack's room, would cover a great many regions.
+  check_no_space(() => map.find(search.highest - hint, search, hint))
+  check_no_space(() => map.place_anywhere(page, read_write, :stack(zeros), search, hint))
+}
+
 fn check_quick<E>(calls: Str, round: fn(Int, Search) fails E) fails E {
   for direction in Direction.all {
     began = Clock.monotonic()
@@ -69,6 +81,7 @@ fn main() {
 
   // The first stack stays, or the lowest region could grow in place.
   check_quick("one large hole", (i, search) => use_one_hole(edit map, start_of(i + 3), search))
+  check_quick("hints", (i, search) => use_hints(edit map, start_of(i), search))
 
   // Now each stack leaves four pages less a byte, and a new one needs three pages and a byte.
   for i in 1..region_count by 2 {
