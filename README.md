@@ -24,7 +24,7 @@ fn main() {
 That prints `fill 501000 from file(3, 12288)`. demo/main.stet is a small fault handler to start from, and demo/expected.txt is what it prints. Build it with `stet build demo/main.stet -o tmp/demo`.
 
 ## Calls
-Addresses and sizes are in bytes, and have to be multiples of the page size, apart from an address that's looked up or faults, and the ends of a search's window. All 2^64 addresses can be used, so a `Region` has a `first` and a `last` address, as well as its `permissions` and `source`.
+Addresses and sizes are in bytes, and have to be multiples of the page size, apart from an address that's looked up or faults, a hint, and the ends of a search's window. All 2^64 addresses can be used, so a `Region` has a `first` and a `last` address, as well as its `permissions` and `source`.
 
 | Call | What it does |
 |-|-|
@@ -33,9 +33,9 @@ Addresses and sizes are in bytes, and have to be multiples of the page size, apa
 | `protect(start, size, permissions)` | Changes the permissions of mapped pages. |
 | `resize(start, size, new_size)` | Shrinks a run of mapped pages, or grows it in place, into more of its last page's source. |
 | `move(start, size, to)` | Moves mapped pages, even partly onto themselves. It takes `if_occupied` too. |
-| `place_anywhere(size, permissions, source, search)` | Maps pages where `find` would say, and returns their start. |
+| `place_anywhere(size, permissions, source, search)` | Maps pages where `find` would say, and returns their start. It takes a `hint` too, but keeps every stack's room. |
 | `resize_anywhere(start, size, new_size, search)` | Resizes a run of mapped pages, moves it if it has to, and returns its start. |
-| `find(size, search)` | Gives the highest or lowest start for that many spare bytes, and changes nothing. |
+| `find(size, search)` | Gives the highest or lowest start for that many spare bytes, and changes nothing. With `hint: address`, it tries there first. |
 | `fault(address, access)` | Says what a `:load`, `:store` or `:fetch` means, and extends a stack if that's the answer. |
 | `decide(address, access)` | Gives the same answer, and changes nothing. |
 | `region_at(address)`, `regions(from)`, `region_count()` | Read the map. `region.source_at(address)` gives one byte's source. |
@@ -74,6 +74,17 @@ A stack that's given to `place_anywhere` needs more: its room and then a guard g
 
 `:no_space` means that no start fits, as when `lowest` is above `highest`. `:bad_alignment` means that the alignment isn't a power of two, and is given even when nothing needs searching. A call that's wrong in several ways reports a bad address or size first, and then `:bad_alignment`. After those, `place_anywhere` reports `:offset_overflow` and then `:no_space`, and `resize_anywhere` reports `:unmapped`, `:no_space`, `:guard_gap` and `:offset_overflow`, in that order.
 
+## Taking a hint
+`find` and `place_anywhere` take the address that a guest would like, as in `map.find(0x2000, search, hint: 0x30_0000)`. It may be at any byte, and is rounded down to the start of its page. A hint of 0 is an address like any other, so pass `none` if your guest means no hint by it. `resize_anywhere` takes no hint.
+
+If that start is a multiple of the alignment, and the pages asked for are free there and wholly inside the window, it's the answer, whatever the direction. Otherwise the hint is passed over, and the call answers just as it would with none, without looking near the hint. A hint is never an error, even where its pages would run past the top of the address space, and the errors keep their order.
+
+`place_anywhere` never takes a stack's room, so it also passes over a hint in two more cases:
+- Some of the pages aren't spare, since they're kept for the room or the guard gap of a stack above them.
+- The source is a stack whose limit would be below address 0, or anything is mapped in its room or in a guard gap beneath that, even a piece of the same stack. That space needn't be inside the window.
+
+`find` only asks that a hint's pages be free. So it may give a hinted start in a stack's room, and if you `place` pages there, that stack stops short of its limit.
+
 ## The guard gap beneath a stack
 A `resize` that grows fails with `:guard_gap` if the next region above its new pages is a stack, and fewer free bytes than the guard gap would be left beneath that stack's first address. That holds for any source and any permissions, except that a piece of a stack may grow toward another piece of the same stack, to refill a hole. It also fails that way if a stack's new pages would be in the guard gap above the region below them, even when they refill a hole.
 
@@ -92,17 +103,18 @@ The regions are in a B+ tree. A fault takes time in the logarithm of their numbe
 
 To time it yourself, run `stet build bench/main.stet -o tmp/bench && tmp/bench 1000 65536 1000000`.
 
-A search also takes time in the logarithm of the number of regions, in either direction, however many holes are too small or kept for stacks, and also straight after a change. Only a hole that's large enough but fails on alignment adds time of its own, about 250 ns among a million regions. So if all million holes are like that, a search takes a quarter of a second. `place_anywhere` is a search and a `place`, and a `resize_anywhere` that moves is up to two searches, a `move` and a `place`.
+A search also takes time in the logarithm of the number of regions, in either direction, however many holes are too small or kept for stacks, and also straight after a change. Only a hole that's large enough but fails on alignment adds time of its own, about 250 ns among a million regions. So if all million holes are like that, a search takes a quarter of a second. `place_anywhere` is a search and a `place`, and a `resize_anywhere` that moves is up to two searches, a `move` and a `place`. Trying a hint takes one lookup in `find` and at most two in `place_anywhere`, however many pages it names. Among a million regions, a `find` that takes its hint needs about 300 ns.
 
 A region usually takes 90 to 120 bytes, and about 190 if removals have thinned the tree. While it runs, `move` or `resize_anywhere` takes about 50 more for each region that it moves. The map reuses memory after a removal but doesn't give it back, and a copy takes as much as the original. So a map that once had a million regions costs 120 MB for each fork, even when it has only one left.
 
 ## What's proved, and what's only tested
-Proved, for every map that you can make, and any addresses, sizes, windows and alignments:
+Proved, for every map that you can make, and any addresses, sizes, windows, alignments and hints:
 - **Joining.** No two regions overlap. Two neighboring addresses are in one region exactly when their permissions match and their sources continue without a break.
 - **What a call leaves.** After `place`, `remove`, `protect`, `resize`, `move`, `place_anywhere` or `resize_anywhere`, each address that it named or chose has the permissions and shows the source byte that it should, and every other address is as it was. So splitting, joining or moving a region never changes which byte it shows.
 - **When a call succeeds.** Each of those seven, and `find`, succeeds exactly when its request is valid and there's space for it. Otherwise it gives a true reason, and changes nothing.
-- **Searching.** `find`, `place_anywhere` and a `resize_anywhere` that moves give the highest or lowest start that fits, whatever calls came before. They give `:no_space` only if none does, or if a stack would have to move. `resize_anywhere` stays in place exactly when the rules above say so. `find` never allocates.
-- **A stack's room.** After `place_anywhere` or `resize_anywhere`, every fault that would have extended a stack still extends it by the same pages. A stack that `place_anywhere` has just placed has its whole room free beneath it, and a guard gap beneath that.
+- **Searching.** Unless they take a hint, `find`, `place_anywhere` and a `resize_anywhere` that moves give the highest or lowest start that fits, whatever calls came before. They give `:no_space` only if none does, or if a stack would have to move. `resize_anywhere` stays in place exactly when the rules above say so. `find` never allocates.
+- **Hints.** `find` and `place_anywhere` take a hint exactly when the rules above say so, and otherwise give the start that they would with none. A hint never replaces a mapped page, or makes a call fail that would have succeeded without it.
+- **A stack's room.** After `place_anywhere`, with or without a hint, or `resize_anywhere`, every fault that would have extended a stack still extends it by the same pages. A stack that `place_anywhere` has just placed has its whole room free beneath it, and a guard gap beneath that, which only at a hint may be cut off by address 0.
 - **Faults.** `decide` gives the page's source and offset, the stack extension or the refusal that the map's regions call for, and never allocates. `fault` gives the same answer, adds just the extension that it reports, and otherwise changes nothing.
 - **The guard gap.** No page that a fault or a `resize` adds to a stack is in the guard gap above another region. No page that a fault, `resize`, `place_anywhere` or `resize_anywhere` adds is in the guard gap beneath a stack that's the next region above it, unless it's a page of that same stack. `resize` gives `:guard_gap` only for the two causes above. `resize_anywhere` gives it exactly when a stack would grow in place in the gap above another region. With `place` or `move`, you can still put pages in either gap.
 - **Reading.** `region_at` finds the region that has an address, `regions` yields each one once and in order, and `region_count` counts them. None of them allocates, so none copies the map.
@@ -114,7 +126,7 @@ The claims are at the top of each function in regionmap.stet. The terms that the
 Only tested:
 - Which reason a call gives when several are true, and the words of each error.
 - What the named permissions, such as `read_only`, allow, the default page size and guard gap, and a search's default alignment and direction.
-- How long a call takes, and that the tree reuses its nodes. The tree's height is proved, but not the work that a call does in it. Three scripts use a million regions: one makes calls that span them all, one checks that each kind of call on a few pages stays quick, and one that a search does, among holes that it can't use.
+- How long a call takes, and that the tree reuses its nodes. The tree's height is proved, but not the work that a call does in it. Three scripts use a million regions: one makes calls that span them all, one checks that each kind of call on a few pages stays quick, and one that a search does, among holes that it can't use, with or without a hint.
 - That whoever adds the package gets no warning about it, and that the example above runs. slow/importer.sh tries those, and has to be run by hand.
 
 The tests also compare random calls with two plain models, which call none of the package's code. One is a list of pages, and follows deep trees. The other takes any address and size, valid or not, with regions that are huge or far apart. Both go on using a map and its copy.
