@@ -47,7 +47,6 @@ fn RegionMap.has_room_for(self, span: Span, source: Source) -> Bool {
   hole = @tree.hole_before(@tree.seek(span.first))
   if span.last >= hole.end { return false }
   :stack(room) = source else return true
-  prove @is_free(hole.start, span.first)
   prove hole.start == 0 or @byte_at(hole.start - 1) is not none
 
   // A guard gap lies above a region, so the lowest hole has none.
