@@ -83,7 +83,7 @@ If that start is a multiple of the alignment, and the pages asked for are free t
 - Some of the pages aren't spare, since they're kept for the room or the guard gap of a stack above them.
 - The source is a stack whose limit would be below address 0, or anything is mapped in its room or in a guard gap beneath that, even a piece of the same stack. That space needn't be inside the window.
 
-`find` only asks that a hint's pages be free. So it may give a hinted start in a stack's room, and if you `place` pages there, that stack stops short of its limit.
+`find` only asks that a hint's pages be free. So it may give a hinted start in a stack's room, or even just beneath the stack. If you `place` pages there, that stack stops short of its limit, and an overrun may land in them.
 
 ## The guard gap beneath a stack
 A `resize` that grows fails with `:guard_gap` if the next region above its new pages is a stack, and fewer free bytes than the guard gap would be left beneath that stack's first address. That holds for any source and any permissions, except that a piece of a stack may grow toward another piece of the same stack, to refill a hole. It also fails that way if a stack's new pages would be in the guard gap above the region below them, even when they refill a hole.
@@ -103,7 +103,7 @@ The regions are in a B+ tree. A fault takes time in the logarithm of their numbe
 
 To time it yourself, run `stet build bench/main.stet -o tmp/bench && tmp/bench 1000 65536 1000000`.
 
-A search also takes time in the logarithm of the number of regions, in either direction, however many holes are too small or kept for stacks, and also straight after a change. Only a hole that's large enough but fails on alignment adds time of its own, about 250 ns among a million regions. So if all million holes are like that, a search takes a quarter of a second. `place_anywhere` is a search and a `place`, and a `resize_anywhere` that moves is up to two searches, a `move` and a `place`. Trying a hint takes one lookup in `find` and at most two in `place_anywhere`, however many pages it names. Among a million regions, a `find` that takes its hint needs about 300 ns.
+A search also takes time in the logarithm of the number of regions, in either direction, however many holes are too small or kept for stacks, and also straight after a change. Only a hole that's large enough but fails on alignment adds time of its own, about 250 ns among a million regions. So if all million holes are like that, a search takes a quarter of a second. Each aligned placement can leave such a hole, so placing 65,536 single pages at an alignment of 64 KiB takes minutes. `place_anywhere` is a search and a `place`, and a `resize_anywhere` that moves is up to two searches, a `move` and a `place`. Trying a hint takes one lookup in `find` and at most two in `place_anywhere`, however many pages it names. Among a million regions, a `find` that takes its hint needs about 300 ns.
 
 A region usually takes 90 to 120 bytes, and about 190 if removals have thinned the tree. While it runs, `move` or `resize_anywhere` takes about 50 more for each region that it moves. The map reuses memory after a removal but doesn't give it back, and a copy takes as much as the original. So a map that once had a million regions costs 120 MB for each fork, even when it has only one left.
 
@@ -111,22 +111,26 @@ A region usually takes 90 to 120 bytes, and about 190 if removals have thinned t
 Proved, for every map that you can make, and any addresses, sizes, windows, alignments and hints:
 - **Joining.** No two regions overlap. Two neighboring addresses are in one region exactly when their permissions match and their sources continue without a break.
 - **What a call leaves.** After `place`, `remove`, `protect`, `resize`, `move`, `place_anywhere` or `resize_anywhere`, each address that it named or chose has the permissions and shows the source byte that it should, and every other address is as it was. So splitting, joining or moving a region never changes which byte it shows.
-- **When a call succeeds.** Each of those seven, and `find`, succeeds exactly when its request is valid and there's space for it. Otherwise it gives a true reason, and changes nothing.
+- **When a call succeeds.** Each of those seven, and `find`, succeeds exactly when the rules above allow it. Otherwise it gives a true reason, and changes nothing.
 - **Searching.** Unless they take a hint, `find`, `place_anywhere` and a `resize_anywhere` that moves give the highest or lowest start that fits, whatever calls came before. They give `:no_space` only if none does, or if a stack would have to move. `resize_anywhere` stays in place exactly when the rules above say so. `find` never allocates.
-- **Hints.** `find` and `place_anywhere` take a hint exactly when the rules above say so, and otherwise give the start that they would with none. A hint never replaces a mapped page, or makes a call fail that would have succeeded without it.
-- **A stack's room.** After `place_anywhere`, with or without a hint, or `resize_anywhere`, every fault that would have extended a stack still extends it by the same pages. A stack that `place_anywhere` has just placed has its whole room free beneath it, and a guard gap beneath that, which only at a hint may be cut off by address 0.
+- **Hints.** `find` and `place_anywhere` take a hint exactly when the rules above say so, and otherwise give the start that they would with none. A hint never replaces a mapped page, or makes its call fail if that would have succeeded without it.
+- **A stack's room.** After `place_anywhere`, with or without a hint, or `resize_anywhere`, every fault that would have extended a stack still extends it by the same pages. A stack that `place_anywhere` has just placed has its whole room free beneath it, and a guard gap beneath that. At a hint, the room may leave the window and reach address 0, which cuts the gap off.
 - **Faults.** `decide` gives the page's source and offset, the stack extension or the refusal that the map's regions call for, and never allocates. `fault` gives the same answer, adds just the extension that it reports, and otherwise changes nothing.
-- **The guard gap.** No page that a fault or a `resize` adds to a stack is in the guard gap above another region. No page that a fault, `resize`, `place_anywhere` or `resize_anywhere` adds is in the guard gap beneath a stack that's the next region above it, unless it's a page of that same stack. `resize` gives `:guard_gap` only for the two causes above. `resize_anywhere` gives it exactly when a stack would grow in place in the gap above another region. With `place` or `move`, you can still put pages in either gap.
+- **The gap above a region.** A fault, `resize` or `resize_anywhere` never grows a stack into the guard gap above another region.
+- **The gap beneath a stack.** A fault, `resize`, `place_anywhere` or `resize_anywhere` never adds a page in the guard gap beneath a stack that's the next region above it, unless it's a page of that same stack. A call fails with `:guard_gap` only to keep one of these two gaps.
 - **Reading.** `region_at` finds the region that has an address, `regions` yields each one once and in order, and `region_count` counts them. None of them allocates, so none copies the map.
-- **The tree.** It stays in order, with every leaf at the same depth, and looking up an address finds the right region. With h levels above its leaves, it has at least 2 × 4^h regions, unless h is 0.
+- **The tree.** It stays in order and balanced, whatever order the regions came in. Each new level needs four times as many regions, so a million of them have at most ten levels.
 - **Nothing stops the program.** No call on a map panics or runs forever. That doesn't cover running out of memory, and the map sets no limit on its regions, so if a guest mustn't use it all, limit each map's `region_count()` and the number of maps. A limit on the sum of their counts isn't enough, since a map keeps the memory of regions that are gone.
+
+`place` and `move` keep neither a stack's room nor the guard gaps, even at a start that `find` gave for a hint. `resize` keeps the gaps, but may take a stack's room.
 
 The claims are at the top of each function in regionmap.stet. The terms that they use, such as what an address shows, are in core/terms.stet, at the top of core/search_terms.stet and at the end of core/regions.stet. That a call doesn't allocate is checked in this package's own build, and not again in your program or for JavaScript.
 
 Only tested:
 - Which reason a call gives when several are true, and the words of each error.
-- What the named permissions, such as `read_only`, allow, the default page size and guard gap, and a search's default alignment and direction.
-- How long a call takes, and that the tree reuses its nodes. The tree's height is proved, but not the work that a call does in it. Three scripts use a million regions: one makes calls that span them all, one checks that each kind of call on a few pages stays quick, and one that a search does, among holes that it can't use, with or without a hint.
+- What the named permissions, such as `read_only`, allow.
+- The defaults: the page size, the guard gap, a search's alignment and direction, and that `place` and `move` replace nothing unless you ask.
+- How long a call takes, and that the tree reuses its nodes. The tree's height is proved, but not the work that a call does in it. Three scripts use a million regions: one makes calls that span them all, one checks that each kind of call on a few pages stays quick, and one that a search stays quick among holes that are too small or kept for stacks, with or without a hint.
 - That whoever adds the package gets no warning about it, and that the example above runs. slow/importer.sh tries those, and has to be run by hand.
 
 The tests also compare random calls with two plain models, which call none of the package's code. One is a list of pages, and follows deep trees. The other takes any address and size, valid or not, with regions that are huge or far apart. Both go on using a map and its copy.
