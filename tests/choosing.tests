@@ -5,6 +5,7 @@ import regionmap { Direction, Region, RegionMap, Search, no_access, read_only, r
 pub const top_page: u64 = 0xffff_ffff_ffff_f000
 pub const from_top: Search = Search { lowest: 0x10_0000, highest: 0x7f_ffff }
 pub const from_bottom: Search = Search { ..from_top, direction: :from_bottom }
+pub const wide: Search = Search { lowest: 0x1_0000, highest: 0x7fff_ffff_ffff }
 pub const everywhere: Search = Search { lowest: 0, highest: u64.max_value() }
 
 pub fn empty_map() -> RegionMap { RegionMap.new(guard_gap: 0x1_0000) }
@@ -116,6 +117,37 @@ test "a run grows in place while it can, and then moves with its bytes" {
   expect map.fault(0x20_0000, :load) == :refuse(:unmapped)
 }
 
+test "a run moves clear of its old pages, and then grows back over them" {
+  var map = empty_map()
+  expect map.place_anywhere(0x1000, read_only, :file(3, 0), from_top) == 0x7f_f000
+  expect map.resize_anywhere(0x7f_f000, 0x1000, 0x2000, from_top) == 0x7f_d000
+  expect map.resize_anywhere(0x7f_d000, 0x2000, 0x3000, from_top) == 0x7f_d000
+  expect map.resize_anywhere(0x7f_d000, 0x3000, 0x4000, from_top) == 0x7f_9000
+  expect map.fault(0x7f_c000, :load) is :supply(page) and page.source == :file(3, 0x3000)
+  expect map.fault(0x7f_d000, :load) == :refuse(:unmapped)
+}
+
+test "a buffer that grows to 256 MiB, a page at a time, moves 16 times" {
+  var map = empty_map(), moves = 0
+  var start = map.place_anywhere(0x1000, read_write, :zeros, wide)
+  for size in 0x1000..256 << 20 by 0x1000 {
+    next = map.resize_anywhere(start, u64(size), u64(size + 0x1000), wide)
+    if next != start { moves += 1 }
+    start = next
+  }
+
+  expect moves == 16 and start == 0x7fff_e000_1000
+}
+
+test "from the bottom too, a run overlaps its old pages only if it has to" {
+  var map = empty_map()
+  map.place(0x10_1000, 0x2000, read_write, :zeros)
+  var forked = copy map
+  expect map.resize_anywhere(0x10_1000, 0x1000, 0x2000, from_bottom) == 0x10_3000
+  narrow = Search { ..from_bottom, highest: 0x10_3fff }
+  expect forked.resize_anywhere(0x10_1000, 0x1000, 0x2000, narrow) == 0x10_0000
+}
+
 test "a run of two regions may move onto its own pages, or else stays as it was" {
   var map = empty_map()
   search = Search { lowest: 0x10_0000, highest: 0x10_3fff }
@@ -136,7 +168,7 @@ test "a run moves rather than take a stack's room, and a stack never moves" {
   map.place(0x7f_e000, 0x1000, read_write, :zeros)
   expect map.resize_anywhere(0x7f_e000, 0x2000, 0x3000, from_top) fails :no_space
   expect map.resize_anywhere(0x7f_e000, 0x1000, 0x2000, from_top) == 0x6e_e000
-  expect map.resize_anywhere(0x6e_e000, 0x2000, 0x3000, from_top) == 0x6e_d000
+  expect map.resize_anywhere(0x6e_e000, 0x2000, 0x3000, from_top) == 0x6e_b000
   expect map.resize_anywhere(0x7f_f000, 0x1000, 0x2000, from_top) fails :no_space
 }
 
