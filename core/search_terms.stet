@@ -49,11 +49,23 @@ pub spec fn RegionMap.has_space(self, request: Request) -> Bool {
   any start: u64 { @fits(start, request) }
 }
 
-// Whether this is the highest start that fits, or the lowest for a search from the bottom.
+// Whether the pages from a start would cover any of the range that's gone.
+pub spec fn Request.overlaps(self, start: u64) -> Bool {
+  start < @gone_end and @gone_start < start + @size
+}
+
+// Whether this is the highest start that fits, or the lowest for a search from the bottom. Those
+// that overlap the range that's gone come after all the others.
 pub spec fn RegionMap.is_best(self, best: u64, request: Request) -> Bool {
   @fits(best, request) and every start: u64 {
     if @fits(start, request) {
-      if request.search.direction is :from_top { start <= best } else { best <= start }
+      if request.overlaps(start) != request.overlaps(best) {
+        request.overlaps(start)
+      } else if request.search.direction is :from_top {
+        start <= best
+      } else {
+        best <= start
+      }
     }
   }
 }

@@ -139,6 +139,25 @@ test "a buffer that grows to 256 MiB, a page at a time, moves 16 times" {
   expect moves == 16 and start == 0x7fff_e000_1000
 }
 
+test "a buffer that keeps growing is relocated by less than twice its final size" (
+  first_pages: u8,
+  step_pages: u8,
+  alignment_bits: u8,
+) {
+  direction = each(Direction.all)
+  search = Search { ..wide, alignment: u64(1) << (alignment_bits % 32), direction }
+  step = (u64(step_pages) + 1) * 0x1000
+  var map = empty_map(), size = (u64(first_pages) + 1) * 0x1000, relocated: u64 = 0
+  var start = map.place_anywhere(size, read_write, :zeros, search)
+  for _ in 0..200 {
+    next = map.resize_anywhere(start, size, size + step, search)
+    if next != start { relocated += size }
+    start = next
+    size += step
+    expect relocated < 2 * size
+  }
+}
+
 test "from the bottom too, a run overlaps its old pages only if it has to" {
   var map = empty_map()
   map.place(0x10_1000, 0x2000, read_write, :zeros)

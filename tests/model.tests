@@ -196,11 +196,11 @@ fn Model.hinted_page(self, count: Int, search: Search, hint: u64?) -> Int? {
 }
 
 pub fn Model.find(self, count: Int, search: Search, hint: u64?) -> Int fails Error {
-  @hinted_page(count, search, hint) else @best_page(count, search)
+  @hinted_page(count, search, hint) else best_of(@fitting_pages(count, search), search)
 }
 
 // The window has to be within the model's pages, and the alignment a power of two.
-fn Model.best_page(self, count: Int, search: Search, bytes_beneath: i128 = 0) -> Int fails Error {
+fn Model.fitting_pages(self, count: Int, search: Search, bytes_beneath: i128 = 0) -> List<Int> {
   usable = @usable_pages(search)
   var starts = List<Int>()
   for page in 0..=@pages.size - count {
@@ -209,6 +209,10 @@ fn Model.best_page(self, count: Int, search: Search, bytes_beneath: i128 = 0) ->
     if not usable[Int(lowest_byte / @page_size)..page + count].has(false) { starts.push(page) }
   }
 
+  starts
+}
+
+fn best_of(starts: [Int], search: Search) -> Int fails Error {
   (if search.direction is :from_top { starts.max() } else { starts.min() }) else fail :no_space
 }
 
@@ -232,7 +236,7 @@ pub fn Model.place_anywhere(edit self, count: Int, first: Entry, search: Search,
   bytes_beneath = if first.source is :stack(room) { i128(room) + @guard_gap } else { 0 }
   start = match @hinted_page(count, search, hint) {
     some(page) if @leaves_room(page, count, first.source) => page
-    else => @best_page(count, search, bytes_beneath)
+    else => best_of(@fitting_pages(count, search, bytes_beneath), search)
   }
 
   @place(start, count, first, :reject)
@@ -260,7 +264,9 @@ pub fn Model.resize_anywhere(
 
   var emptied = copy self, next = copy self
   emptied.remove(start, count)
-  to = emptied.best_page(new_count, search)
+  starts = emptied.fitting_pages(new_count, search)
+  clear = starts.filter(page => page + new_count <= start or end <= page)
+  to = best_of(if clear.is_empty() { starts } else { clear }, search)
   next.move(start, count, to, :reject)
   next.resize(to, count, new_count)
   self = next

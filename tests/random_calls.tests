@@ -169,6 +169,19 @@ test "a small map agrees with the model after every call" (seed: u32) {
   }
 }
 
+// The other tests' maps are too full for a run that moves to have much choice.
+test "runs that grow in a map with few regions agree with the model" (seed: u32) {
+  var trial = Trial.new(seed, 24, 4)
+  for _ in 0..100 {
+    page = trial.rng.below(24)
+    count = trial.any_count(page)
+    if trial.map.region_count() > 4 { trial.remove(0, 24) }
+    trial.place(page, count)
+    trial.resize_anywhere(page, 1 + trial.rng.below(count))
+    trial.compare()
+  }
+}
+
 test "a map with a deep tree agrees with the model" {
   var trial = Trial.new(u32(each(0..6)), 3000, 3)
   for round in 0..40 {

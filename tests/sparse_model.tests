@@ -221,21 +221,28 @@ fn SparseModel.hinted_start(self, size: u64, search: Search, hint: u64?) -> u64?
 
 pub fn SparseModel.find(self, size: u64, search: Search, hint: u64?) -> u64 fails Error {
   @check_search(size, search)
-  @hinted_start(size, search, hint) else @best_start(size, search)
+  @hinted_start(size, search, hint)
+    else @best_start(@usable_runs(search), size, search)
+    else fail :no_space
 }
 
-fn SparseModel.best_start(self, size: u64, search: Search, bytes_beneath: i128 = 0) -> u64
-    fails Error {
+fn SparseModel.best_start(
+  self,
+  runs: [Run],
+  size: u64,
+  search: Search,
+  bytes_beneath: i128 = 0,
+) -> u64? {
   step = max(@page_size, search.alignment)
   var starts = List<u64>()
-  for run in @usable_runs(search) {
+  for run in runs {
     (low, high) = (run.start + bytes_beneath, run.end - size)
     for start in [rounded_up(low, step), high / step * step] {
       if low <= start <= high { starts.push(u64(start)) }
     }
   }
 
-  (if search.direction is :from_top { starts.max() } else { starts.min() }) else fail :no_space
+  if search.direction is :from_top { starts.max() } else { starts.min() }
 }
 
 // Whether a run is spare, and a stack that's placed there could grow to its limit.
@@ -257,9 +264,10 @@ pub fn SparseModel.place_anywhere(
 ) -> u64 fails Error {
   @check_search(size, search)
   if shifted(source, size - 1) is none { fail :offset_overflow }
+  bytes_beneath = if source is :stack(room) { room + @guard_gap } else { 0 }
   start = match @hinted_start(size, search, hint) {
     some(hinted) if @leaves_room(@run(hinted, size), source) => hinted
-    else => @best_start(size, search, if source is :stack(room) { room + @guard_gap } else { 0 })
+    else => @best_start(@usable_runs(search), size, search, bytes_beneath) else fail :no_space
   }
 
   @place(start, size, permissions, source, :reject)
@@ -284,7 +292,12 @@ pub fn SparseModel.resize_anywhere(
   @check_mapped(was)
   var emptied = copy self, next = copy self
   if emptied.take_out(was).any(piece => piece.source is :stack(_)) { fail :no_space }
-  to = emptied.best_start(new_size, search)
+  runs = emptied.usable_runs(search)
+  below = runs.map(run => Run { ..run, end: min(run.end, was.start) })
+  above = runs.map(run => Run { ..run, start: max(run.start, was.end) })
+  to = @best_start(below + above, new_size, search)
+    else @best_start(runs, new_size, search)
+    else fail :no_space
   next.move(start, size, to, :reject)
   next.resize(to, size, new_size)
   self = next
