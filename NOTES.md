@@ -16,7 +16,7 @@
 8. No address, size, window, alignment or hint makes a call on a map panic or run forever, since an emulator passes them on from its guest.
 9. No page that a `resize` adds lies within the guard gap beneath a stack that's the next region above it, unless it's a page of that same stack.
 10. `place_anywhere` and `resize_anywhere` never take a stack's room, even for a hint. After one, every fault that would have extended a stack still extends it by the same pages, and a stack just placed has the space to grow to its limit.
-11. Unless it takes a hint, a search gives the highest or lowest start that fits, and fails for space only if none does, whatever calls came before.
+11. Unless it takes a hint, a search gives the highest or lowest start that fits, and fails for space only if none does, whatever calls came before. But a run that `resize_anywhere` moves takes the highest or lowest that doesn't overlap its old pages, and overlaps them only if every start that fits would.
 12. A hint never replaces a mapped page, or makes a call fail that would have succeeded without it. A call that passes over its hint answers just as it would with none.
 
 ## Other rules

@@ -173,6 +173,10 @@ spec fn RegionMap.suits_without(
   }
 }
 
+spec fn Span.overlaps(self, start: u64, size: u64) -> Bool {
+  start <= @last and @first < start + size
+}
+
 // Whether this is the hole that removing a span would leave.
 spec fn RegionMap.is_left_by(self, hole: Hole, gone: Span) -> Bool {
   0 <= hole.start <= gone.first

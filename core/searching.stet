@@ -161,13 +161,21 @@ fn RegionMap.hole_without(self, gone: Span) -> Hole {
 }
 
 // The best start if a span had been removed, leaving this hole. No other hole would change.
+//
+// Starts that overlap the span come last. From the top, the highest of them leaves no space above
+// it, so a run that keeps growing would be moved every time.
 fn RegionMap.best_fit_without(self, gone: Span, hole: Hole, need: Need, window: Span) -> u64? {
-  proved require need.size > 0 and need.beneath >= 0 and @is_left_by(hole, gone)
+  proved require need.size > 0 and need.beneath == 0 and @is_left_by(hole, gone)
 
   claim if result is some(best) { @suits_without(best, gone, hole, need, window) }
   claim every start: u64 {
     if @suits_without(start, gone, hole, need, window) {
-      result is some(best) and need.direction.leads(best, start)
+      result is some(best)
+        and if gone.overlaps(start, need.size) == gone.overlaps(best, need.size) {
+          need.direction.leads(best, start)
+        } else {
+          gone.overlaps(start, need.size)
+        }
     }
   }
 
@@ -175,7 +183,9 @@ fn RegionMap.best_fit_without(self, gone: Span, hole: Hole, need: Need, window: 
   above = window_of(max(i128(gone.last) + 1, window.first), window.last)
   proof splits_in_three(self, gone, hole, need, window, below, above)
   (nearer, further) = if need.direction is :from_top { (above, below) } else { (below, above) }
+  just_below = Hole { ..hole, end: min(hole.end, gone.first) }
   @best_fit(need, nearer)
-    else need.fit_in(hole, window.first, window.last)
+    else need.fit_in(just_below, window.first, window.last)
     else @best_fit(need, further)
+    else need.fit_in(hole, window.first, window.last)
 }
