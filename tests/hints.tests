@@ -47,9 +47,20 @@ test "a hint may be at either end of the address space, and is no error past the
   expect map.find(0x2000, upward, hint: u64.max_value()) == 0
 }
 
-test "find gives a free hint even in a stack's room, and even if no page is spare" {
-  expect map_with_stack().find(0x1000, from_top, hint: 0x78_0000) == 0x78_0000
-  expect map_with_stack(room: 0x7f_f000).find(0x1000, from_top, hint: 0x30_0000) == 0x30_0000
+test "find passes over a hint in a stack's room, or in the gap beneath that" {
+  map = map_with_stack()
+  expect map.find(0x1000, from_top, hint: u64(each(0x7f_e000, 0x78_0000, 0x70_0000, 0x6f_0000)))
+    == 0x6e_f000
+  expect map.find(0x2000, from_bottom, hint: 0x6e_e000) == 0x6e_e000
+  expect map.find(0x2000, from_bottom, hint: 0x6e_f000) == 0x10_0000
+}
+
+test "a hint finds no space beneath a stack with no limit" {
+  var map = map_with_stack(room: 0x7f_f000)
+  expect map.find(0x1000, from_top, hint: 0x30_0000) fails :no_space
+  map.place(0x10_0000, 0x1000, read_write, :zeros)
+  expect map.find(0x1000, from_top, hint: 0x40_0000) fails :no_space
+  expect map.place_anywhere(0x1000, read_write, :zeros, from_top, hint: 0x40_0000) fails :no_space
 }
 
 test "placing anywhere never replaces the page at its hint" {
@@ -117,12 +128,25 @@ test "a stack is placed at a hint only if it can grow to its limit there" {
   expect map.fault(0x3e_0000, :store) is :extend_stack(_)
 }
 
-test "a hinted stack's room may leave the window, but not the address space" {
+// Where a page of stack goes in an empty map, from which a null pointer must still be refused.
+fn hinted_stack(search: Search, hint: u64, room: u64 = 0x10_0000) -> u64 {
   var map = empty_map()
-  hint: u64 = 0x10_0000
-  expect map.place_anywhere(0x1000, read_write, :stack(hint + 1), from_top, hint) == 0x7f_f000
-  expect map.place_anywhere(0x1000, read_write, :stack(hint), from_top, hint) == hint
-  expect map.fault(0, :store) is :extend_stack(_)
+  start = map.place_anywhere(0x1000, read_write, :stack(room), search, hint)
+  expect map.fault(0, :store) is :refuse(reason) and (reason is :unmapped or search.lowest == 0)
+  start
+}
+
+test "a hinted stack's room and gap have to be inside the window" {
+  expect hinted_stack(from_top, hint: u64(each(0x10_0000, 0x20_f000))) == 0x7f_f000
+  expect hinted_stack(from_top, hint: 0x21_0000) == 0x21_0000
+  expect hinted_stack(from_top, hint: 0x21_0000, room: 0x10_0001) == 0x7f_f000
+}
+
+test "a hinted stack's room and gap can't be cut off by address 0" {
+  search = Search { ..from_top, lowest: 0 }
+  expect hinted_stack(search, hint: 0x10_0000, room: 0x10_0001) == 0x7f_f000
+  expect hinted_stack(search, hint: 0x10_f000) == 0x7f_f000
+  expect hinted_stack(search, hint: 0x11_0000) == 0x11_0000
 }
 
 test "a heap of 6 GB goes at the low address that was hinted" {
