@@ -70,6 +70,15 @@ pub spec fn RegionMap.is_best(self, best: u64, request: Request) -> Bool {
   }
 }
 
+// Whether this is the start of the hint's page if that fits, and otherwise the best start.
+pub spec fn RegionMap.is_choice(self, start: u64, request: Request, hint: u64?) -> Bool {
+  if hint is some(address) and @fits(address - address % @page_size, request) {
+    start == address - address % @page_size
+  } else {
+    @is_best(start, request)
+  }
+}
+
 // The start of a hint's page, if that's aligned, and the pages there are free and in the window.
 pub spec fn RegionMap.hinted_start(self, hint: u64?, size: u64, search: Search) -> u64? {
   address = try hint

@@ -180,23 +180,19 @@ fn Model.usable_pages(self, search: Search) -> List<Bool> {
   usable
 }
 
-// A hint's page, if it's aligned, and all the pages from there are free and inside the window.
-fn Model.hinted_page(self, count: Int, search: Search, hint: u64?) -> Int? {
-  offset = try (try hint).checked_sub(@base)
-  start = Int(offset / @page_size)
-  if start + count > @pages.size or @address(start) % search.alignment != 0 { return none }
-  for page in start..start + count {
-    last = @address(page) + (@page_size - 1)
-    if @pages[page] is not none or @address(page) < search.lowest or last > search.highest {
-      return none
+// The hint's page if that's one of the starts that fit, and otherwise the best of them.
+fn Model.choose(self, starts: [Int], search: Search, hint: u64?) -> Int fails Error {
+  if hint is some(address) {
+    for page in starts {
+      if @address(page) <= address <= @address(page) + (@page_size - 1) { return page }
     }
   }
 
-  start
+  best_of(starts, search)
 }
 
 pub fn Model.find(self, count: Int, search: Search, hint: u64?) -> Int fails Error {
-  @hinted_page(count, search, hint) else best_of(@fitting_pages(count, search), search)
+  @choose(@fitting_pages(count, search), search, hint)
 }
 
 // The window has to be within the model's pages, and the alignment a power of two.
@@ -216,29 +212,11 @@ fn best_of(starts: [Int], search: Search) -> Int fails Error {
   (if search.direction is :from_top { starts.max() } else { starts.min() }) else fail :no_space
 }
 
-// Whether pages are spare, and a stack that's placed there could grow to its limit.
-fn Model.leaves_room(self, start: Int, count: Int, source: Source) -> Bool {
-  everywhere = Search { lowest: 0, highest: u64.max_value() }
-  if @usable_pages(everywhere)[start..start + count].has(false) { return false }
-  :stack(room) = source else return true
-  limit = i128(@address(start)) - room
-  for page in 0..start {
-    end = i128(@address(page + 1))
-    if @pages[page] is not none and end + @guard_gap > limit { return false }
-  }
-
-  limit >= 0
-}
-
 pub fn Model.place_anywhere(edit self, count: Int, first: Entry, search: Search, hint: u64?) -> Int
     fails Error {
   if shifted(first.source, i128(count) * @page_size - 1) is none { fail :offset_overflow }
   bytes_beneath = if first.source is :stack(room) { i128(room) + @guard_gap } else { 0 }
-  start = match @hinted_page(count, search, hint) {
-    some(page) if @leaves_room(page, count, first.source) => page
-    else => best_of(@fitting_pages(count, search, bytes_beneath), search)
-  }
-
+  start = @choose(@fitting_pages(count, search, bytes_beneath), search, hint)
   @place(start, count, first, :reject)
   start
 }

@@ -210,20 +210,22 @@ fn SparseModel.check_search(self, size: u64, search: Search) fails Error {
   if search.alignment.count_ones() != 1 { fail :bad_alignment(search.alignment) }
 }
 
-// The start of a hint's page, if it's aligned, and the run from there is free and in the window.
-fn SparseModel.hinted_start(self, size: u64, search: Search, hint: u64?) -> u64? {
-  start = i128(try hint) / @page_size * @page_size
-  run = Run { start, end: start + size }
-  is_inside = search.lowest <= run.start and run.end - 1 <= search.highest
-  if start % search.alignment != 0 or not is_inside { return none }
-  if @lowest(run, is_mapped: true) is none { u64(start) } else { none }
+// The start of a hint's page if that fits, and otherwise the best start.
+fn SparseModel.choose(self, size: u64, search: Search, hint: u64?, bytes_beneath: i128) -> u64
+    fails Error {
+  runs = @usable_runs(search)
+  if hint is some(address) {
+    start = i128(address) / @page_size * @page_size
+    is_usable = runs.any(run => run.start <= start - bytes_beneath and start + size <= run.end)
+    if is_usable and start % search.alignment == 0 { return u64(start) }
+  }
+
+  @best_start(runs, size, search, bytes_beneath) else fail :no_space
 }
 
 pub fn SparseModel.find(self, size: u64, search: Search, hint: u64?) -> u64 fails Error {
   @check_search(size, search)
-  @hinted_start(size, search, hint)
-    else @best_start(@usable_runs(search), size, search)
-    else fail :no_space
+  @choose(size, search, hint, bytes_beneath: 0)
 }
 
 fn SparseModel.best_start(
@@ -245,15 +247,6 @@ fn SparseModel.best_start(
   if search.direction is :from_top { starts.max() } else { starts.min() }
 }
 
-// Whether a run is spare, and a stack that's placed there could grow to its limit.
-fn SparseModel.leaves_room(self, run: Run, source: Source) -> Bool {
-  spare = @usable_runs(Search { lowest: 0, highest: u64.max_value() })
-  if not spare.any(other => other.start <= run.start and run.end <= other.end) { return false }
-  :stack(room) = source else return true
-  beneath = Run { start: max(run.start - room - @guard_gap, 0), end: run.start }
-  room <= run.start and @lowest(beneath, is_mapped: true) is none
-}
-
 pub fn SparseModel.place_anywhere(
   edit self,
   size: u64,
@@ -265,11 +258,7 @@ pub fn SparseModel.place_anywhere(
   @check_search(size, search)
   if shifted(source, size - 1) is none { fail :offset_overflow }
   bytes_beneath = if source is :stack(room) { room + @guard_gap } else { 0 }
-  start = match @hinted_start(size, search, hint) {
-    some(hinted) if @leaves_room(@run(hinted, size), source) => hinted
-    else => @best_start(@usable_runs(search), size, search, bytes_beneath) else fail :no_space
-  }
-
+  start = @choose(size, search, hint, bytes_beneath)
   @place(start, size, permissions, source, :reject)
   start
 }
