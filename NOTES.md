@@ -1,9 +1,7 @@
 # Notes
 
 ## Open questions
-- **May a hint take a stack's room?** Taken as no. The ticket takes any hint whose pages are free, but rule 10 outranks it. So `place_anywhere` passes over a hint whose pages are kept for a stack's room or its guard gap, or that would leave a new stack without its own room and gap. As in a search, the gap is kept even for a stack that can't grow. The alternative is Linux's, where a hint may stop a stack short of its limit.
-- **Should `find` pass over a hint in a stack's room too?** Taken as no, since it changes nothing, and so the ticket clashes with no rule there. But `find` can then give a hinted start that `place_anywhere` wouldn't use, and a `place` at that start takes the room.
-- **Does a hinted stack's room have to be inside the window?** Taken as no, since the ticket asks that only of the pages themselves, for any source. So such a stack may grow out of the window, unlike one whose start was searched for.
+None.
 
 ## Rules that must always hold
 1. An address belongs to at most one region, and a call changes only the addresses that it names or chooses.
@@ -17,7 +15,7 @@
 9. No page that a `resize` adds lies within the guard gap beneath a stack that's the next region above it, unless it's a page of that same stack.
 10. `place_anywhere` and `resize_anywhere` never take a stack's room, even for a hint. After one, every fault that would have extended a stack still extends it by the same pages, and a stack just placed has the space to grow to its limit.
 11. Unless it takes a hint, a search gives the highest or lowest start that fits, and fails for space only if none does, whatever calls came before. But a run that `resize_anywhere` moves takes the highest or lowest that doesn't overlap its old pages, and overlaps them only if every start that fits would.
-12. A hint never replaces a mapped page, or makes a call fail that would have succeeded without it. A call that passes over its hint answers just as it would with none.
+12. A hint is taken exactly when its start fits, just as that call's search would judge it. A call that passes over its hint answers just as it would with none. So whatever the hint, `find` and `place_anywhere` only give a start that fits, and never give different starts, except for a stack.
 
 ## Other rules
 - A size of zero is rejected, even as `resize`'s new size, and a size is never rounded up to a page.
@@ -32,5 +30,6 @@ The owner has settled these:
 - Every region has a guard gap above it that a stack won't grow into, by a fault or a `resize`, even one with no permissions or a lower piece of the same stack. So a fault doesn't refill a small hole in a stack.
 - Stacks with the same limit are one stack, even those with no limit.
 - Stacks have no lowest address besides their own limit.
+- A hint may not take a stack's room, even beneath a stack with no limit, where that can mean `:no_space`.
 - A fault past the end of a file is the caller's to judge. The map doesn't know how long a file is, and yields the offset.
 - A map doesn't limit its regions or give memory back, and README.md has to say what that costs.

@@ -33,7 +33,7 @@ Addresses and sizes are in bytes, and have to be multiples of the page size, apa
 | `protect(start, size, permissions)` | Changes the permissions of mapped pages. |
 | `resize(start, size, new_size)` | Shrinks a run of mapped pages, or grows it in place, into more of its last page's source. |
 | `move(start, size, to)` | Moves mapped pages, even partly onto themselves. It takes `if_occupied` too. |
-| `place_anywhere(size, permissions, source, search)` | Maps pages where `find` would say, and returns their start. It takes a `hint` too, but keeps every stack's room. |
+| `place_anywhere(size, permissions, source, search)` | Maps pages where `find` would say, and returns their start. It takes a `hint` too. |
 | `resize_anywhere(start, size, new_size, search)` | Resizes a run of mapped pages, moves it if it has to, and returns its start. |
 | `find(size, search)` | Gives the highest or lowest start for that many spare bytes, and changes nothing. With `hint: address`, it tries there first. |
 | `fault(address, access)` | Says what a `:load`, `:store` or `:fetch` means, and extends a stack if that's the answer. |
@@ -77,13 +77,9 @@ A stack that's given to `place_anywhere` needs more: its room and then a guard g
 ## Taking a hint
 `find` and `place_anywhere` take the address that a guest would like, as in `map.find(0x2000, search, hint: 0x30_0000)`. It may be at any byte, and is rounded down to the start of its page. A hint of 0 is an address like any other, so pass `none` if your guest means no hint by it. `resize_anywhere` takes no hint.
 
-If that start is a multiple of the alignment, and the pages asked for are free there and wholly inside the window, it's the answer, whatever the direction. Otherwise the hint is passed over, and the call answers just as it would with none, without looking near the hint. A hint is never an error, even where its pages would run past the top of the address space, and the errors keep their order.
+If that start fits, just as the call's search would judge it, it's the answer, whatever the direction. Otherwise the hint is passed over, and the call answers just as it would with none, without looking near the hint. A hint is never an error, even where its pages would run past the top of the address space, and the errors keep their order.
 
-`place_anywhere` never takes a stack's room, so it also passes over a hint in two more cases:
-- Some of the pages aren't spare, since they're kept for the room or the guard gap of a stack above them.
-- The source is a stack whose limit would be below address 0, or anything is mapped in its room or in a guard gap beneath that, even a piece of the same stack. That space needn't be inside the window.
-
-`find` only asks that a hint's pages be free. So it may give a hinted start in a stack's room, or even just beneath the stack. If you `place` pages there, that stack stops short of its limit, and an overrun may land in them.
+So a hint is passed over if its pages are kept for a stack's room or guard gap. Beneath a stack with no limit, that can mean `:no_space`. A new stack's own room and gap have to lie in spare pages inside the window, without being cut off at address 0. For any other source, `find` and `place_anywhere` give the same start.
 
 ## The guard gap beneath a stack
 A `resize` that grows fails with `:guard_gap` if the next region above its new pages is a stack, and fewer free bytes than the guard gap would be left beneath that stack's first address. That holds for any source and any permissions, except that a piece of a stack may grow toward another piece of the same stack, to refill a hole. It also fails that way if a stack's new pages would be in the guard gap above the region below them, even when they refill a hole.
@@ -103,7 +99,7 @@ The regions are in a B+ tree. A fault takes time in the logarithm of their numbe
 
 To time it yourself, run `stet build bench/main.stet -o tmp/bench && tmp/bench 1000 65536 1000000`.
 
-A search also takes time in the logarithm of the number of regions, in either direction, however many holes are too small or kept for stacks, and also straight after a change. Only a hole that's large enough but fails on alignment adds time of its own, about 250 ns among a million regions. So if all million holes are like that, a search takes a quarter of a second. Each aligned placement can leave such a hole, so placing 65,536 single pages at an alignment of 64 KiB takes minutes. `place_anywhere` is a search and a `place`, and a `resize_anywhere` that moves is up to two searches, a `move` and a `place`. Trying a hint takes one lookup in `find` and at most two in `place_anywhere`, however many pages it names. Among a million regions, a `find` that takes its hint needs about 300 ns.
+A search also takes time in the logarithm of the number of regions, in either direction, however many holes are too small or kept for stacks, and also straight after a change. Only a hole that's large enough but fails on alignment adds time of its own, about 250 ns among a million regions. So if all million holes are like that, a search takes a quarter of a second. Each aligned placement can leave such a hole, so placing 65,536 single pages at an alignment of 64 KiB takes minutes. `place_anywhere` is a search and a `place`, and a `resize_anywhere` that moves is up to two searches, a `move` and a `place`. Trying a hint takes one lookup, however many pages it names. Among a million regions, a `find` that takes its hint needs about 300 ns.
 
 A region usually takes 90 to 120 bytes, and about 190 if removals have thinned the tree. While it runs, `move` or `resize_anywhere` takes about 50 more for each region that it moves. The map reuses memory after a removal but doesn't give it back, and a copy takes as much as the original. So a map that once had a million regions costs 120 MB for each fork, even when it has only one left.
 
@@ -113,8 +109,8 @@ Proved, for every map that you can make, and any addresses, sizes, windows, alig
 - **What a call leaves.** After `place`, `remove`, `protect`, `resize`, `move`, `place_anywhere` or `resize_anywhere`, each address that it named or chose has the permissions and shows the source byte that it should, and every other address is as it was. So splitting, joining or moving a region never changes which byte it shows.
 - **When a call succeeds.** Each of those seven, and `find`, succeeds exactly when the rules above allow it. Otherwise it gives a true reason, and changes nothing.
 - **Searching.** Unless they take a hint, `find`, `place_anywhere` and a `resize_anywhere` that moves give the highest or lowest start that fits, whatever calls came before, except that `resize_anywhere` passes over those that overlap its old pages, unless they all do. They give `:no_space` only if none does, or if a stack would have to move. `resize_anywhere` stays in place exactly when the rules above say so. `find` never allocates.
-- **Hints.** `find` and `place_anywhere` take a hint exactly when the rules above say so, and otherwise give the start that they would with none. A hint never replaces a mapped page, or makes its call fail if that would have succeeded without it.
-- **A stack's room.** After `place_anywhere`, with or without a hint, or `resize_anywhere`, every fault that would have extended a stack still extends it by the same pages. A stack that `place_anywhere` has just placed has its whole room free beneath it, and a guard gap beneath that. At a hint, the room may leave the window and reach address 0, which cuts the gap off.
+- **Hints.** `find` and `place_anywhere` take a hint exactly when its start fits, and otherwise give the start that they would with none. So they only give a start that fits, and the same one unless the source is a stack. A hint never replaces a mapped page, or changes whether its call succeeds.
+- **A stack's room.** After `place_anywhere`, with or without a hint, or `resize_anywhere`, every fault that would have extended a stack still extends it by the same pages. A stack that `place_anywhere` has just placed has its whole room free beneath it, and a guard gap beneath that, all inside the window. The pages that `find` gives are clear of all that a stack can grow into, and of the guard gap beneath that.
 - **Faults.** `decide` gives the page's source and offset, the stack extension or the refusal that the map's regions call for, and never allocates. `fault` gives the same answer, adds just the extension that it reports, and otherwise changes nothing.
 - **The gap above a region.** A fault, `resize` or `resize_anywhere` never grows a stack into the guard gap above another region.
 - **The gap beneath a stack.** A fault, `resize`, `place_anywhere` or `resize_anywhere` never adds a page in the guard gap beneath a stack that's the next region above it, unless it's a page of that same stack. A call fails with `:guard_gap` only to keep one of these two gaps.
@@ -122,7 +118,7 @@ Proved, for every map that you can make, and any addresses, sizes, windows, alig
 - **The tree.** It stays in order and balanced, whatever order the regions came in. Each new level needs four times as many regions, so a million of them have at most ten levels.
 - **Nothing stops the program.** No call on a map panics or runs forever. That doesn't cover running out of memory, and the map sets no limit on its regions, so if a guest mustn't use it all, limit each map's `region_count()` and the number of maps. A limit on the sum of their counts isn't enough, since a map keeps the memory of regions that are gone.
 
-`place` and `move` keep neither a stack's room nor the guard gaps, even at a start that `find` gave for a hint. `resize` keeps the gaps, but may take a stack's room.
+`place` and `move` keep neither a stack's room nor the guard gaps. `resize` keeps the gaps, but may take a stack's room.
 
 The claims are at the top of each function in regionmap.stet. The terms that they use, such as what an address shows, are in core/terms.stet, at the top of core/search_terms.stet and at the end of core/regions.stet. That a call doesn't allocate is checked in this package's own build, and not again in your program or for JavaScript.
 
