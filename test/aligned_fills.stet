@@ -1,6 +1,8 @@
 // Checks that aligned placements stay quick, though each leaves a hole that the next can't use. No
-// claim would notice a search that tried them all, since its answer would be the same.
+// claim would notice a search that tried them all, since its answer would be the same. Each fill
+// takes a few hundredths of a second, and would take minutes with such a search.
 
+import random { Rng }
 import regionmap { Direction, RegionMap, Search, read_write }
 
 const wide: Search = Search { lowest: 0x1_0000, highest: 0x7fff_ffff_ffff }
@@ -9,7 +11,6 @@ fn check(is_true: Bool, what: Str) {
   if not is_true { panic("expected that {what}") }
 }
 
-// This takes a few hundredths of a second, and would take minutes with a scan in each call.
 fn fill_with_pages(direction: Direction) {
   search = Search { ..wide, alignment: 0x1_0000, direction }
   var map = RegionMap.new(guard_gap: 0x1_0000)
@@ -27,6 +28,36 @@ fn fill_with_pages(direction: Direction) {
   }
 }
 
+// Draws a page size, a larger alignment and a window, and then sizes up to a few times that
+// alignment. No hole that's left has an aligned address, so each start is just past the last one.
+fn fill_with_any_sizes(edit rng: Rng, direction: Direction) {
+  page_bits = [0, 12, 16][rng.below(3)]
+  (page, alignment) = (u64(1) << page_bits, u64(2) << (page_bits + rng.below(40 - page_bits)))
+  most_pages = 1 + rng.below(Int(alignment / page) * [1, 4][rng.below(2)])
+  search = Search { lowest: rng.next() >> 2, highest: ~(rng.next() >> 2), alignment, direction }
+  var map = RegionMap.new(page), low = search.lowest, high = search.highest
+  began = Clock.monotonic()
+  for i in 0..100_000 {
+    size = u64(1 + rng.below(most_pages)) * page
+    start = map.place_anywhere(size, read_write, :zeros, search)
+    if direction is :from_top {
+      check(start == (high - (size - 1)).round_down(alignment), "the start is the highest")
+      high = start - 1
+    } else {
+      check(start == low.round_up(alignment), "the start is the lowest")
+      low = start + size
+    }
+
+    if Clock.monotonic() - began > 2s {
+      panic("{search}, up to {most_pages} pages of {page} bytes: only {i} calls were made in 2s")
+    }
+  }
+}
+
 fn main() {
-  for direction in Direction.all { fill_with_pages(direction) }
+  var rng = random.new(1)
+  for direction in Direction.all {
+    for _ in 0..30 { fill_with_any_sizes(edit rng, direction) }
+    fill_with_pages(direction)
+  }
 }
