@@ -15,10 +15,17 @@ fn Tree.add(edit self, region: Region) {
   expect @get(at) == region
 }
 
-// How many bytes are spare beneath the region at a position in a list.
-fn spare_beneath(regions: [Region], at: Int) -> u64 {
-  free = regions[at].first - if at == 0 { 0 } else { regions[at - 1].last + 1 }
-  if regions[at].source is :stack(room) { free.saturating_sub(room + gap) } else { free }
+// What's spare beneath the region at a position in a list.
+fn spare_beneath(regions: [Region], at: Int) -> Spare {
+  start = if at == 0 { 0 } else { regions[at - 1].last + 1 }
+  free = regions[at].first - start
+  size = if regions[at].source is :stack(room) { free.saturating_sub(room + gap) } else { free }
+  var alignments: u8 = 0
+  while alignments < 64 and start.round_up(u64(1) << Int(alignments)) < start + size {
+    alignments += 1
+  }
+
+  Spare { size, alignments }
 }
 
 // Checks the tree's shape, that it has just these regions, and that each way of finding them works.
@@ -33,16 +40,18 @@ fn Tree.expect_holds(self, regions: [Region]) {
       expect node.entries.size >= if depth > 0 { width / 4 } else if node.is_leaf { 0 } else { 2 }
       expect node.previous == level.get(i - 1) and node.next == level.get(i + 1)
       expect node.entries.keys[node.entries.size..].all(key => key == last_address)
-      expect node.entries.spares[node.entries.size..].all(spare => spare == 0)
+      for slot in Int(node.entries.size)..width { expect node.entries.spare(slot) == Spare {} }
       for slot, item in node.entries.items[..node.entries.size] {
         if node.is_leaf {
           expect node.entries.keys[slot] == @regions.items[item].last
-          expect node.entries.spares[slot] == spare_beneath(regions, below.size)
+          expect node.entries.spare(slot) == spare_beneath(regions, below.size)
         } else {
           expect node.entries.keys[slot] == @index.nodes.items[item].entries.highest()
             and @index.nodes.items[item].parent == id
+          (child, spare) = (@index.nodes.items[item].entries, node.entries.spare(slot))
           expect @index.unreported == item
-            or @index.nodes.items[item].entries.spares.max() == node.entries.spares[slot]
+            or (child.spare_sizes.max() == spare.size
+              and child.alignments.max() == spare.alignments)
         }
 
         below.push(item)

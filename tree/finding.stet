@@ -8,8 +8,8 @@ fn Index.find_spare(self, from: u64, size: i128, direction: Direction) -> Cursor
 
   claim if result is some(at) { @is_reached(at, from, direction) }
   claim every key: u64 {
-    every spare: u64 {
-      if @records(key, spare) and spare >= size and direction.leads(from, key) {
+    every spare: Spare {
+      if @records(key, spare) and spare.size >= size and direction.leads(from, key) {
         @is_no_further(result, key, direction)
       }
     }
@@ -40,8 +40,8 @@ fn Index.find_under(
   }
 
   claim every key: u64 {
-    every spare: u64 {
-      if @is_under(id, key, spare) and spare >= size and direction.leads(from, key) {
+    every spare: Spare {
+      if @is_under(id, key, spare) and spare.size >= size and direction.leads(from, key) {
         @is_no_further(result, key, direction)
       }
     }
@@ -53,8 +53,8 @@ fn Index.find_under(
   for step in 0..width {
     // The slots that have been tried lead to nothing that would do.
     invariant every key: u64 {
-      every spare: u64 {
-        if @is_under(id, key, spare) and spare >= size and direction.leads(from, key) {
+      every spare: Spare {
+        if @is_under(id, key, spare) and spare.size >= size and direction.leads(from, key) {
           if direction is :from_top {
             slot_with(entries, key) <= nearest - step
           } else {
@@ -66,7 +66,7 @@ fn Index.find_under(
 
     slot = if direction is :from_top { nearest - step } else { nearest + step }
     if not 0 <= slot < width { break }
-    if entries.spares[slot] < size { continue }
+    if entries.spare(slot).size < size { continue }
     proof read_branch(self, id, slot)
     if level == 0 {
       proof is_in_slot(self, id, slot, entries.keys[slot])
@@ -107,7 +107,7 @@ spec fn slot_with(entries: Entries, key: u64) -> Int {
 }
 
 // Whether a search of this node has to find an entry. One of a branch may miss the unreported leaf.
-spec fn Index.is_under(self, id: Id, key: u64, spare: u64) -> Bool {
+spec fn Index.is_under(self, id: Id, key: u64, spare: Spare) -> Bool {
   opaque
   @covers(id, key) and any leaf: Id {
     @is_leaf(leaf) and @entries(leaf).records(key, spare) and (leaf == id or @unreported != leaf)
@@ -126,7 +126,7 @@ proof fn is_under_root_or_unreported(index: Index) {
   require index.is_searchable()
 
   claim every key: u64 {
-    every spare: u64 {
+    every spare: Spare {
       if index.records(key, spare) {
         index.is_under(index.root, key, spare)
           or (index.unreported is some(leaf) and index.is_under(leaf, key, spare))
@@ -151,14 +151,14 @@ proof fn is_at_most_highest(index: Index, id: Id) {
 }
 
 // Whether the slot for a key has at least its spare, and is that entry or leads to it.
-spec fn Index.leads_on(self, id: Id, key: u64, spare: u64) -> Bool {
+spec fn Index.leads_on(self, id: Id, key: u64, spare: Spare) -> Bool {
   require @is_node(id)
 
   entries = @entries(id)
   slot = slot_with(entries, key)
   key <= entries.highest()
     and slot < entries.size
-    and spare <= entries.spares[slot]
+    and spare.is_within(entries.spare(slot))
     and if @node(id).level == 0 {
       entries.keys[slot] == key
     } else {
@@ -166,14 +166,14 @@ spec fn Index.leads_on(self, id: Id, key: u64, spare: u64) -> Bool {
     }
 }
 
-proof fn follow_key(index: Index, id: Id, key: u64, spare: u64) {
+proof fn follow_key(index: Index, id: Id, key: u64, spare: Spare) {
   require index.is_searchable()
     and index.knows_spares()
     and index.is_node(id)
     and index.is_under(id, key, spare)
   decreases Int(index.node(id).level)
 
-  claim index.leads_on(id, key, spare) and spare <= index.entries(id).largest()
+  claim index.leads_on(id, key, spare) and spare.is_within(index.entries(id).largest())
 
   entries = index.entries(id)
   slot = slot_with(entries, key)
@@ -196,7 +196,7 @@ proof fn read_node(index: Index, id: Id, from: u64, nearest: Int) {
   require is_ready(index) and index.is_node(id) and nearest == index.entries(id).slot_for(from)
 
   claim every key: u64 {
-    every spare: u64 {
+    every spare: Spare {
       if index.is_under(id, key, spare) {
         slot = slot_with(index.entries(id), key)
         index.leads_on(id, key, spare)
@@ -219,7 +219,7 @@ proof fn read_branch(index: Index, id: Id, slot: Int) {
   require is_ready(index)
     and index.is_node(id)
     and 0 <= slot < width
-    and index.entries(id).spares[slot] > 0
+    and index.entries(id).spare(slot).size > 0
 
   spec node = index.node(id)
   spec child = node.entries.items[slot]

@@ -6,8 +6,8 @@ part of tree
 // one region over and over doesn't split and merge a node each time.
 const min_size = width / 4
 
-// In a leaf, an item is the id of a region, its key is that region's last address, and its spare is
-// how many bytes are spare in the hole beneath it. In a branch, an item is the id of a node, and
+// In a leaf, an item is the id of a region, its key is that region's last address, and its spare
+// measures the hole beneath it. In a branch, an item is the id of a node, and
 // has the highest key and the largest spare in that node.
 type Node {
   entries: Entries = Entries.new(),
@@ -174,7 +174,7 @@ fn Index.set_key(edit self, at: Cursor, key: u64) {
   claim @is_valid() and @owns(at) and @key_at(at) == key
   claim @is_edit_of(was, added: (key, was.entries(at.node).items[at.slot]), removed: old_key)
   claim @knows_spares()
-  claim @records_edit_of(was, added: (key, was.entries(at.node).spares[at.slot]), removed: old_key)
+  claim @records_edit_of(was, added: (key, was.entries(at.node).spare(at.slot)), removed: old_key)
 
   proof {
     read_slot(@entries(at.node), at.slot)
@@ -193,7 +193,7 @@ fn Index.set_key(edit self, at: Cursor, key: u64) {
   if at.slot == @nodes.items[at.node].entries.size - 1 { @report_highest(at.node) }
 }
 
-fn Index.insert(edit self, wanted: Cursor, key: u64, item: Id, spare: u64) -> Cursor {
+fn Index.insert(edit self, wanted: Cursor, key: u64, item: Id, spare: Spare) -> Cursor {
   proved require @is_valid() and @is_first_from(wanted, key) and key < @key_at(wanted)
   proved require @knows_spares()
 
@@ -222,7 +222,7 @@ fn Index.insert(edit self, wanted: Cursor, key: u64, item: Id, spare: u64) -> Cu
 }
 
 // Adds an item to a leaf that has room for it.
-fn Index.put(edit self, at: Cursor, key: u64, item: Id, spare: u64) {
+fn Index.put(edit self, at: Cursor, key: u64, item: Id, spare: Spare) {
   proved require @is_valid() and @is_first_from(at, key) and key < @key_at(at)
   proved require @entries(at.node).size < width
   proved require @knows_spares() and @unreported == at.node

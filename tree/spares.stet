@@ -5,7 +5,7 @@
 
 part of tree
 
-fn Index.set_spare(edit self, at: Cursor, spare: u64) {
+fn Index.set_spare(edit self, at: Cursor, spare: Spare) {
   spec was = old self
 
   proved require @is_valid() and @knows_spares() and @owns(at) and @key_at(at) < 1 << 64
@@ -14,7 +14,7 @@ fn Index.set_spare(edit self, at: Cursor, spare: u64) {
   claim @records_edit_of(was, added: (u64(was.key_at(at)), spare), removed: was.key_at(at))
 
   proof read_leaf_spare(self, at)
-  if @nodes.items[at.node].entries.spares[at.slot] == spare { return }
+  if @nodes.items[at.node].entries.spare(at.slot) == spare { return }
   @turn_to(at.node)
   spec turned = self
   @write_spare(at.node, at.slot, spare)
@@ -75,19 +75,19 @@ fn Index.report_spare(edit self, child: Id) -> Id? {
   proof read_slot(@entries(parent), slot)
   prove @entries(parent).keys[slot] == @node(child).key
   spare = @nodes.items[child].entries.most_spare()
-  if @nodes.items[parent].entries.spares[slot] == spare { return none }
+  if @nodes.items[parent].entries.spare(slot) == spare { return none }
   @write_spare(parent, slot, spare)
   parent
 }
 
-fn Index.write_spare(edit self, changed: Id, slot: Int, spare: u64) {
+fn Index.write_spare(edit self, changed: Id, slot: Int, spare: Spare) {
   spec was = old self
 
   proved require @is_searchable() and @is_node(changed) and 0 <= slot < @entries(changed).size
 
   claim @is_searchable() and @has_the_same_as(was) and @differs_in_spares_of(changed, was)
   claim every k: u64 {
-    every s: u64 {
+    every s: Spare {
       @entries(changed).records(k, s)
         == if k == was.entries(changed).keys[slot] {
           s == spare

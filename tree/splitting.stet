@@ -66,7 +66,7 @@ fn Index.split(edit self, left: Id) {
   prove identical(@entries(parent), was.entries(parent))
 
   prove every k: u64 {
-    every s: u64 {
+    every s: Spare {
       (@entries(left).records(k, s) or @entries(right).records(k, s))
         == was.entries(left).records(k, s)
     }
@@ -78,7 +78,7 @@ fn Index.split(edit self, left: Id) {
   @nodes.items[parent].entries.insert(slot + 1, key, right, spare)
   spec listed = @entries(parent)
   prove every k: u64 {
-    every s: u64 {
+    every s: Spare {
       listed.records(k, s)
         == ((k == shared.entries(left).highest() and s == shared.entries(left).largest())
           or (k == shared.entries(right).highest() and s == shared.entries(right).largest())

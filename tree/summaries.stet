@@ -20,21 +20,21 @@ spec fn is_reported_except(nodes: Arena<Node>, stale: Id?) -> Bool {
 }
 
 // Whether some leaf has this spare for this key.
-spec fn Index.records(self, key: u64, spare: u64) -> Bool {
+spec fn Index.records(self, key: u64, spare: Spare) -> Bool {
   opaque
   any leaf: Id { @is_leaf(leaf) and @entries(leaf).records(key, spare) }
 }
 
 spec fn Index.records_the_same_as(self, other: Index) -> Bool {
   every key: u64 {
-    every spare: u64 { @records(key, spare) == other.records(key, spare) }
+    every spare: Spare { @records(key, spare) == other.records(key, spare) }
   }
 }
 
 // Whether this has the spares of `other`, but with a new one and without the one for `removed`.
-spec fn Index.records_edit_of(self, other: Index, added: (u64, u64)?, removed: Int?) -> Bool {
+spec fn Index.records_edit_of(self, other: Index, added: (u64, Spare)?, removed: Int?) -> Bool {
   every key: u64 {
-    every spare: u64 {
+    every spare: Spare {
       @records(key, spare)
         == (added == (key, spare) or (other.records(key, spare) and removed != key))
     }
@@ -91,8 +91,8 @@ proof fn read_leaf_spare(index: Index, at: Cursor) {
 
   spec entries = index.entries(at.node)
 
-  claim every spare: u64 {
-    index.records(entries.keys[at.slot], spare) == (spare == entries.spares[at.slot])
+  claim every spare: Spare {
+    index.records(entries.keys[at.slot], spare) == (spare == entries.spare(at.slot))
   }
 }
 
@@ -110,7 +110,7 @@ proof fn leaf_change_keeps_spares(was: Index, now: Index, leaf: Id) {
   }
 
   claim every key: u64 {
-    every spare: u64 {
+    every spare: Spare {
       now.records(key, spare)
         == (now.entries(leaf).records(key, spare)
           or (was.records(key, spare) and not before.records(key, spare)))
@@ -118,7 +118,7 @@ proof fn leaf_change_keeps_spares(was: Index, now: Index, leaf: Id) {
   }
 
   claim every key: u64 {
-    every spare: u64 {
+    every spare: Spare {
       before.records(key, spare)
         == (was.records(key, spare) and before.lowest() <= key <= before.highest())
     }
@@ -137,14 +137,14 @@ proof fn key_change_keeps_spares(was: Index, now: Index, child: Id, parent: Id, 
         now.node(id).level == was.node(id).level
           and now.node(id).parent == was.node(id).parent
           and (id == child or now.node(id).key == was.node(id).key)
-          and identical(now.entries(id).spares, was.entries(id).spares)
+          and now.entries(id).has_the_spares_of(was.entries(id))
           and (id == parent or identical(now.entries(id), was.entries(id)))
       }
   }
 
-  require now.entries(parent).records(now.node(child).key, was.entries(parent).spares[slot])
+  require now.entries(parent).records(now.node(child).key, was.entries(parent).spare(slot))
   require every key: u64 {
-    every spare: u64 {
+    every spare: Spare {
       if was.entries(parent).records(key, spare) and key != was.node(child).key {
         now.entries(parent).records(key, spare)
       }
@@ -161,15 +161,16 @@ proof fn key_change_keeps_spares(was: Index, now: Index, child: Id, parent: Id, 
   }
 }
 
-spec fn Pair.records(self, key: u64, spare: u64, index: Index) -> Bool {
+spec fn Pair.records(self, key: u64, spare: Spare, index: Index) -> Bool {
   (index.is_node(@left) and index.entries(@left).records(key, spare))
     or (index.is_node(@right) and index.entries(@right).records(key, spare))
 }
 
-spec fn Pair.largest(self, index: Index) -> u64 {
+spec fn Pair.largest(self, index: Index) -> Spare {
   require index.is_node(@left)
 
-  max(index.entries(@left).largest(), index.entries(@last(index)).largest())
+  (a, b) = (index.entries(@left).largest(), index.entries(@last(index)).largest())
+  Spare { size: max(a.size, b.size), alignments: max(a.alignments, b.alignments) }
 }
 
 // Exactly what splitting, merging or evening out does to the spares.
@@ -179,10 +180,10 @@ spec fn Pair.has_regrouped_spares(self, was: Index, now: Index) -> Bool {
     and now.is_node(@left)
     and now.is_node(@parent)
     and (every key: u64 {
-      every spare: u64 { @records(key, spare, now) == @records(key, spare, was) }
+      every spare: Spare { @records(key, spare, now) == @records(key, spare, was) }
     })
     and every key: u64 {
-      every spare: u64 {
+      every spare: Spare {
         now.entries(@parent).records(key, spare)
           == (now.is_summary_of(@left, key, spare)
             or now.is_summary_of(@right, key, spare)
@@ -193,7 +194,7 @@ spec fn Pair.has_regrouped_spares(self, was: Index, now: Index) -> Bool {
     }
 }
 
-spec fn Index.is_summary_of(self, id: Id, key: u64, spare: u64) -> Bool {
+spec fn Index.is_summary_of(self, id: Id, key: u64, spare: Spare) -> Bool {
   @is_node(id) and key == @node(id).key and spare == @entries(id).largest()
 }
 
@@ -254,7 +255,7 @@ proof fn regrouping_keeps_largest(pair: Pair, was: Index, now: Index) {
   read_largest(after)
 }
 
-proof fn leaf_records(index: Index, leaf: Id, key: u64, spare: u64) {
+proof fn leaf_records(index: Index, leaf: Id, key: u64, spare: Spare) {
   claim if index.is_leaf(leaf) and index.entries(leaf).records(key, spare) {
     index.records(key, spare)
   }
@@ -267,7 +268,7 @@ proof fn regrouping_keeps_records(pair: Pair, was: Index, now: Index) {
 
   prove every leaf: Id {
     every key: u64 {
-      every spare: u64 {
+      every spare: Spare {
         if (was.is_leaf(leaf) and was.entries(leaf).records(key, spare))
             or (now.is_leaf(leaf) and now.entries(leaf).records(key, spare)) {
           was.records(key, spare) and now.records(key, spare)
