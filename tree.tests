@@ -140,6 +140,27 @@ test "the tree stays sound as runs of regions come and go" (seed: u32) {
   tree.expect_holds(numbers(1000, :rising).filter(n => present[n]).map(n => numbered(n)))
 }
 
+test "a search passes over just the holes that are too small or have no aligned address" {
+  regions = List.filled_by(2000, n => numbered(n, size: 1 + n % 7))
+  var tree = Tree.new(gap)
+  for n in numbers(2000, :shuffled) { tree.add(regions[n]) }
+  (size, bits, direction) = (u64(each(1, 5, 9, 10)), each(0, 2, 6, 11, 63), each(Direction.all))
+  need = Need { size, beneath: 0, alignment: u64(1) << bits, direction }
+  holes = List.filled_by(2000, n => spare_beneath(regions, n))
+  for from in 0..2000 {
+    step = if direction is :from_top { -1 } else { 1 }
+    to = (from + step * (from % 300)).clamp(0, 1999)
+    var expected: Region? = none
+    for distance in reverse 0..=(to - from).abs() {
+      n = from + step * distance
+      if holes[n].size >= size and holes[n].alignments > bits { expected = regions[n] }
+    }
+
+    found = tree.find_spare(regions[from].last, regions[to].last, need)
+    expect (if found is some(at) { tree.get(at) } else { none }) == expected
+  }
+}
+
 test "a steady turnover of regions needs no more memory" {
   var tree = tree_of(100, :rising)
   for n in 100..5000 {

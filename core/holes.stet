@@ -11,6 +11,11 @@ pub fn Direction.leads(self, from: u64, to: u64) -> Bool {
   if self is :from_top { to <= from } else { from <= to }
 }
 
+// Whether an address is on the way from one to another, or is one of them.
+pub fn Direction.passes(self, address: u64, from: u64, to: u64) -> Bool {
+  @leads(from, address) and @leads(address, to)
+}
+
 // A sum or difference of a few addresses and sizes, which may lie outside the address space.
 pub type Wide = i128 where -0x4_0000_0000_0000_0000 <= it <= 0x4_0000_0000_0000_0000
 
@@ -60,7 +65,10 @@ pub data Need {
   direction: Direction,
 }
 
-pub fn Need.total(self) -> i128 { @beneath + @size }
+// Whether a hole is large enough and has an aligned address. It may still be too small from there.
+pub fn Spare.may_hold(self, need: Need) -> Bool {
+  @size >= need.beneath + need.size and @alignments >= need.alignment.bit_width()
+}
 
 // The best start in a hole, using only the addresses from `lowest` to `highest`.
 pub fn Need.fit_in(self, hole: Hole, lowest: u64, highest: u64) -> u64? {

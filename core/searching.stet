@@ -74,7 +74,7 @@ fn RegionMap.best_fit(self, need: Need, window: Span?) -> u64? {
   }
 }
 
-// Tries the hole at the top of the window, and then each lower one that's large enough.
+// Tries the hole at the top of the window, and then each lower one that may hold the pages.
 fn RegionMap.highest_fit(self, need: Need, window: Span) -> u64? {
   proved require need.size > 0 and need.beneath >= 0 and need.direction is :from_top
 
@@ -98,11 +98,11 @@ fn RegionMap.highest_fit(self, need: Need, window: Span) -> u64? {
     hole = @tree.hole_before(at)
     if need.fit_in(hole, rest.first, rest.last) is some(start) { return start }
     rest = try rest.below(u64(hole.start))
-    at = try @tree.find_spare(rest.last, need.total(), :from_top)
+    at = try @tree.find_spare(rest.last, rest.first, need)
   }
 }
 
-// Tries each hole that's large enough, and then the one above all the regions.
+// Tries each hole that may hold the pages, and then the one at the top of the window.
 fn RegionMap.lowest_fit(self, need: Need, window: Span) -> u64? {
   proved require need.size > 0 and need.beneath >= 0 and need.direction is :from_bottom
 
@@ -120,7 +120,7 @@ fn RegionMap.lowest_fit(self, need: Need, window: Span) -> u64? {
 
     decreases rest.last - rest.first
 
-    at = @tree.find_spare(rest.first, need.total(), :from_bottom) else @tree.end()
+    at = @tree.find_spare(rest.first, rest.last, need) else @tree.seek(rest.last)
     if need.fit_in(@tree.hole_before(at), rest.first, rest.last) is some(start) { return start }
     rest = try rest.above((try @tree.get(at)).last)
   }

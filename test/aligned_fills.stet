@@ -29,18 +29,24 @@ fn fill_with_pages(direction: Direction) {
 }
 
 // Draws a page size, a larger alignment and a window, and then sizes up to a few times that
-// alignment. No hole that's left has an aligned address, so each start is just past the last one.
+// alignment. Only the hole at the window's top edge can be left with an aligned address, so any
+// other start is just past the last one.
 fn fill_with_any_sizes(edit rng: Rng, direction: Direction) {
   page_bits = [0, 12, 16][rng.below(3)]
   (page, alignment) = (u64(1) << page_bits, u64(2) << (page_bits + rng.below(40 - page_bits)))
   most_pages = 1 + rng.below(Int(alignment / page) * [1, 4][rng.below(2)])
   search = Search { lowest: rng.next() >> 2, highest: ~(rng.next() >> 2), alignment, direction }
+  edge = search.highest.round_down(alignment)
   var map = RegionMap.new(page), low = search.lowest, high = search.highest
   began = Clock.monotonic()
   for i in 0..100_000 {
     size = u64(1 + rng.below(most_pages)) * page
+    fits_at_edge = edge + (size - 1) <= search.highest and map.region_at(edge) is none
     start = map.place_anywhere(size, read_write, :zeros, search)
-    if direction is :from_top {
+    if direction is :from_top and fits_at_edge {
+      check(start == edge, "the last aligned address is used once a size fits there")
+      high = min(high, start - 1)
+    } else if direction is :from_top {
       check(start == (high - (size - 1)).round_down(alignment), "the start is the highest")
       high = start - 1
     } else {

@@ -92,9 +92,32 @@ fn main() {
     check_no_space(() => map.place_anywhere(page, read_write, :stack(page + 1), search))
   })
 
-  // The slowest search there is: every hole is large enough, and none is aligned.
+  check_quick("holes that are large enough, and have no aligned address", (_, search) => {
+    check_no_space(() => map.find(page, Search { ..search, lowest: page, alignment: 1 << 40 }))
+  })
+
+  // Now each stack leaves five pages, from the fourth to the eighth of every sixteen.
+  for i in 1..region_count by 2 {
+    map.place(start_of(i), page, read_write, :stack(5 * page), if_occupied: :replace)
+  }
+
+  // Every subtree has a hole that's large enough and another that's aligned, so none is passed
+  // over.
+  check_quick("a narrow window", (i, search) => {
+    narrow = Search {
+      ..search,
+      lowest: start_of(i),
+      highest: start_of(i + 8),
+      alignment: 16 * page,
+    }
+
+    check_no_space(() => map.find(4 * page, narrow))
+  })
+
+  // The slowest search there is: a stack's hole has an aligned address, but is too small from
+  // there.
   for direction in Direction.all {
-    search = Search { lowest: page, highest: start_of(region_count), alignment: 1 << 40, direction }
-    check_no_space(() => map.find(page, search))
+    search = Search { lowest: 0, highest: start_of(region_count), alignment: 8 * page, direction }
+    check_no_space(() => map.find(4 * page, search))
   }
 }
