@@ -19,8 +19,8 @@ import ./entries {
   record_the_same, width,
 }
 import ./core/holes {
-  Direction, Hole, Need, Spare, Wide, ceiling_beneath, is_multiple, measure_spare, spare_end,
-  spare_from,
+  Direction, Hole, Need, Spare, Wide, ceiling_beneath, is_multiple, may_hold_what_fits,
+  measure_spare, spare_end, spare_from,
 }
 import ./core/regions { Region }
 
@@ -157,6 +157,20 @@ internal fn Tree.find_spare(self, from: u64, to: u64, need: Need) -> Cursor? {
         and @first_from(start - need.beneath) is some(above)
         and direction.passes(above.last, from, to) {
       result is some(at) and @is_at_region(at) and direction.leads(u64(@key_at(at)), above.last)
+    }
+  }
+
+  prove every start: u64 {
+    if is_multiple(start, need.alignment)
+        and start >= need.beneath
+        and start + need.size <= @ceiling(start - need.beneath)
+        and @first_from(start - need.beneath) is some(above) {
+      any spare: Spare { @index.records(above.last, spare) and spare.may_hold(need) }
+    }
+  } by {
+    if @first_from(start - need.beneath) is some(above) {
+      prove measures(@index, @members, @guard_gap, above)
+      may_hold_what_fits(start_of_hole(@members, above.last), above, @guard_gap, start, need)
     }
   }
 

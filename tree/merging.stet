@@ -126,6 +126,35 @@ fn Index.merge(edit self, left: Id, right: Id, parent: Id, slot: Int) {
   @nodes.items[parent].entries.remove(slot + 1)
   @nodes.items[parent].entries.set_key(slot, @nodes.items[left].entries.highest())
   @nodes.items[parent].entries.set_spare(slot, @nodes.items[left].entries.most_spare())
+  spec listed = @entries(parent)
+  prove every key: u64 {
+    every id: Id {
+      listed.has(key, id)
+        == if id == left or id == right {
+          id == left and key == shared.entries(left).highest()
+        } else {
+          was.entries(parent).has(key, id)
+        }
+    }
+  }
+
+  prove every k: u64 {
+    every s: Spare {
+      listed.records(k, s)
+        == ((k == shared.entries(left).highest() and s == shared.entries(left).largest())
+          or (was.entries(parent).records(k, s)
+            and k != was.node(left).key
+            and k != was.node(right).key))
+    }
+  }
+
+  prove every k: u64 {
+    every s: Spare {
+      shared.entries(left).records(k, s)
+        == (was.entries(left).records(k, s) or was.entries(right).records(k, s))
+    }
+  }
+
   @nodes.items[left].key = proof_only(@nodes.items[left].entries.highest())
   next = @nodes.items[right].next
   @nodes.items[left].next = next
@@ -133,6 +162,7 @@ fn Index.merge(edit self, left: Id, right: Id, parent: Id, slot: Int) {
   @nodes.release(right)
 
   prove identical(@entries(left), shared.entries(left))
+  prove identical(@entries(parent), listed)
   prove pair.is_in(self)
   prove every id: Id { id == right or pair.keeps_node(id, was, self) }
   proof regrouping_is_safe(pair, was, self)
