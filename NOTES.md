@@ -1,7 +1,7 @@
 # Notes
 
 ## Open questions
-None.
+- **May `resize_anywhere` search for longer, to avoid its old pages?** Taken as yes. It used to stop at an overlapping start, and rule 11 now has it look further. So with an alignment, it can reach holes that README.md lists as slow, where it didn't before. The alternative is to give up early and overlap, which breaks that rule.
 
 ## Rules that must always hold
 1. An address belongs to at most one region, and a call changes only the addresses that it names or chooses.
@@ -16,6 +16,7 @@ None.
 10. `place_anywhere` and `resize_anywhere` never take a stack's room, even for a hint. After one, every fault that would have extended a stack still extends it by the same pages, and a stack just placed has the space to grow to its limit.
 11. Unless it takes a hint, a search gives the highest or lowest start that fits, and fails for space only if none does, whatever calls came before. But a run that `resize_anywhere` moves takes the highest or lowest that doesn't overlap its old pages, and overlaps them only if every start that fits would.
 12. A hint is taken exactly when its start fits, just as that call's search would judge it. A call that passes over its hint answers just as it would with none. So whatever the hint, `find` and `place_anywhere` only give a start that fits, and never give different starts, except for a stack.
+13. Filling an empty map by `place_anywhere`, with zeros of any sizes, at any one alignment and in either direction, takes a few microseconds a call at most, however many came before.
 
 ## Other rules
 - A size of zero is rejected, even as `resize`'s new size, and a size is never rounded up to a page.

@@ -93,13 +93,19 @@ The regions are in a B+ tree. A fault takes time in the logarithm of their numbe
 
 | Regions | fault | protect | resize | move | find |
 |-:|-:|-:|-:|-:|-:|
-| 1,000 | 20 | 100 | 75 | 125 | 80 |
-| 65,536 | 80 | 210 | 190 | 300 | 180 |
-| 1,000,000 | 250 | 430 | 480 | 670 | 380 |
+| 1,000 | 20 | 120 | 80 | 140 | 90 |
+| 65,536 | 70 | 200 | 170 | 270 | 200 |
+| 1,000,000 | 300 | 550 | 640 | 780 | 450 |
 
 To time it yourself, run `stet build bench/main.stet -o tmp/bench && tmp/bench 1000 65536 1000000`.
 
-A search also takes time in the logarithm of the number of regions, in either direction, however many holes are too small or kept for stacks, and also straight after a change. Only a hole that's large enough but fails on alignment adds time of its own, about 250 ns among a million regions. So if all million holes are like that, a search takes a quarter of a second. Each aligned placement can leave such a hole, so placing 65,536 single pages at an alignment of 64 KiB takes minutes. `place_anywhere` is a search and a `place`, and a `resize_anywhere` that moves is up to two searches, a `move` and a `place`. Trying a hint takes one lookup, however many pages it names. Among a million regions, a `find` that takes its hint needs about 300 ns.
+A search also takes time in the logarithm of the number of regions, in either direction, however many holes are too small or kept for stacks, and also straight after a change. So does filling an empty map with zeros of any sizes at any one alignment, which takes under a microsecond a call, even after ten million. `place_anywhere` is a search and a `place`, and a `resize_anywhere` that moves is up to two searches, a `move` and a `place`. Trying a hint takes one lookup, however many pages it names. Among a million regions, a `find` that takes its hint needs about 300 ns.
+
+A search with an alignment above the page size can still be slow. The tree passes over a group of holes only if none is large enough or none has an aligned address, so two kinds of hole in the window add time:
+- One that's large enough and has an aligned address, but is too small from there. Removals can leave those, and so can mixing alignments or placing aligned stacks. Each adds up to 250 ns, so a million of them take a quarter of a second.
+- Large holes with no aligned address, where they're mixed with small ones that have one. A million of those take about 20 ms.
+
+`resize_anywhere` pays for such holes even where it ends up overlapping its old pages, since it first has to rule out every other start.
 
 A region usually takes 90 to 120 bytes, and about 190 if removals have thinned the tree. While it runs, `move` or `resize_anywhere` takes about 50 more for each region that it moves. The map reuses memory after a removal but doesn't give it back, and a copy takes as much as the original. So a map that once had a million regions costs 120 MB for each fork, even when it has only one left.
 
@@ -126,7 +132,8 @@ Only tested:
 - Which reason a call gives when several are true, and the words of each error.
 - What the named permissions, such as `read_only`, allow.
 - The defaults: the page size, the guard gap, a search's alignment and direction, and that `place` and `move` replace nothing unless you ask.
-- How long a call takes, and that the tree reuses its nodes. The tree's height is proved, but not the work that a call does in it. Three scripts use a million regions: one makes calls that span them all, one checks that each kind of call on a few pages stays quick, and one that a search stays quick among holes that are too small or kept for stacks, with or without a hint.
+- How long a call takes, and that the tree reuses its nodes. The tree's height is proved, but not the work that a call does in it. Three scripts use a million regions: one makes calls that span them all, one checks that each kind of call on a few pages stays quick, and one that a search stays quick among holes that are too small, kept for stacks, unaligned or outside its window, with or without a hint. A fourth times aligned fills.
+- How seldom a growing buffer moves.
 - That whoever adds the package gets no warning about it, and that the example above runs. slow/importer.sh tries those, and has to be run by hand.
 
 The tests also compare random calls with two plain models, which call none of the package's code. One is a list of pages, and follows deep trees. The other takes any address and size, valid or not, with regions that are huge or far apart. Both go on using a map and its copy.

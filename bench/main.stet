@@ -77,6 +77,12 @@ fn measure(count: Size) {
   time("remove", count, () => {
     for start in starts { map.remove(start, 4 * page) }
   })
+
+  // Each page leaves a hole that's large enough for the next, and has no aligned address.
+  time("aligned", count, () => {
+    search = Search { lowest: 0, highest: u64.max_value(), alignment: 16 * page }
+    for _ in 0..count { _ = map.place_anywhere(page, read_write, :zeros, search) }
+  })
 }
 
 fn main() -> u8 {

@@ -134,6 +134,7 @@ proof fn counts_each_alignment(first: u64, last: u64, address: u64, alignment: P
   claim count_alignments(first, last) >= alignment.bit_width()
 
   prove address & (alignment - 1) == 0
+
   if first > 0 {
     changed = (first - 1) ^ last
     prove changed >= alignment by bits
