@@ -32,5 +32,6 @@ The owner has settled these:
 - Stacks with the same limit are one stack, even those with no limit.
 - Stacks have no lowest address besides their own limit.
 - A hint may not take a stack's room, even beneath a stack with no limit, where that can mean `:no_space`.
+- A plain `resize` may take all of a stack's room, and README.md has to say how to grow a heap without that.
 - A fault past the end of a file is the caller's to judge. The map doesn't know how long a file is, and yields the offset.
 - A map doesn't limit its regions or give memory back, and README.md has to say what that costs.

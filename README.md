@@ -72,6 +72,8 @@ A stack that's given to `place_anywhere` needs more: its room and then a guard g
 
 `resize_anywhere` is an ordinary `resize` if it shrinks or keeps the size, whatever the window. So is growing, if all the added pages are spare and inside the window, whatever the alignment, and a stack that grows that way can still fail with `:guard_gap`. Otherwise, even where growing in place would pass the top of the address space, it searches for the whole new size as though the old pages had been removed, and moves and grows them in one step. Of the starts that fit, it takes the highest or lowest whose pages don't overlap the old ones, and only overlaps them if every start would. That leaves a buffer space to grow in place, so one that grows to 256 MiB from the top of an empty window, a page at a time, moves 16 times. A run with any page of a stack never moves, and gets `:no_space` instead.
 
+A plain `resize` may take all of a stack's room. To grow a heap without that, as for `brk`, give `resize_anywhere` a window of just the added pages: `Search { lowest: start + size, highest: start + new_size - 1 }`. It then grows only in place and keeps the room, or else gives `:no_space`.
+
 `:no_space` means that no start fits, as when `lowest` is above `highest`. `:bad_alignment` means that the alignment isn't a power of two, and is given even when nothing needs searching. A call that's wrong in several ways reports a bad address or size first, and then `:bad_alignment`. After those, `place_anywhere` reports `:offset_overflow` and then `:no_space`, and `resize_anywhere` reports `:unmapped`, `:no_space`, `:guard_gap` and `:offset_overflow`, in that order.
 
 ## Taking a hint
@@ -114,7 +116,7 @@ Proved, for every map that you can make, and any addresses, sizes, windows, alig
 - **Joining.** No two regions overlap. Two neighboring addresses are in one region exactly when their permissions match and their sources continue without a break.
 - **What a call leaves.** After `place`, `remove`, `protect`, `resize`, `move`, `place_anywhere` or `resize_anywhere`, each address that it named or chose has the permissions and shows the source byte that it should, and every other address is as it was. So splitting, joining or moving a region never changes which byte it shows.
 - **When a call succeeds.** Each of those seven, and `find`, succeeds exactly when the rules above allow it. Otherwise it gives a true reason, and changes nothing.
-- **Searching.** Unless they take a hint, `find`, `place_anywhere` and a `resize_anywhere` that moves give the highest or lowest start that fits, whatever calls came before, except that `resize_anywhere` passes over those that overlap its old pages, unless they all do. They give `:no_space` only if none does, or if a stack would have to move. `resize_anywhere` stays in place exactly when the rules above say so. `find` never allocates.
+- **Searching.** Unless they take a hint, `find`, `place_anywhere` and a `resize_anywhere` that moves give the highest or lowest start that fits, whatever calls came before, except that `resize_anywhere` passes over those that overlap its old pages, unless they all do. They give `:no_space` only if none does, or if a stack would have to move. `resize_anywhere` stays in place exactly when the rules above say so, and never moves if its window is just the added pages. `find` never allocates.
 - **Hints.** `find` and `place_anywhere` take a hint exactly when its start fits, and otherwise give the start that they would with none. So they only give a start that fits, and the same one unless the source is a stack. A hint never replaces a mapped page, or changes whether its call succeeds.
 - **A stack's room.** After `place_anywhere`, with or without a hint, or `resize_anywhere`, every fault that would have extended a stack still extends it by the same pages. A stack that `place_anywhere` has just placed has its whole room free beneath it, and a guard gap beneath that, all inside the window. The pages that `find` gives are clear of all that a stack can grow into, and of the guard gap beneath that.
 - **Faults.** `decide` gives the page's source and offset, the stack extension or the refusal that the map's regions call for, and never allocates. `fault` gives the same answer, adds just the extension that it reports, and otherwise changes nothing.

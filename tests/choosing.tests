@@ -191,6 +191,24 @@ test "a run moves rather than take a stack's room, and a stack never moves" {
   expect map.resize_anywhere(0x7f_f000, 0x1000, 0x2000, from_top) fails :no_space
 }
 
+test "with a window of just the added pages, a heap grows only in place and keeps a stack's room" {
+  var map = map_with_stack(), alone = empty_map()
+  added = Search { lowest: 0x6f_0000, highest: 0x7e_efff, direction: each(Direction.all) }
+  map.place(0x6e_f000, 0x1000, read_write, :zeros)
+  before = map.regions().list()
+  expect map.resize_anywhere(0x6e_f000, 0x1000, 0x10_0000, added) fails :no_space
+  expect map.regions().list() == before
+  expect map.decide(0x70_0000, :store) is :extend_stack(_)
+
+  // A plain resize takes the room.
+  map.resize(0x6e_f000, 0x1000, 0x10_0000)
+  expect map.decide(0x70_0000, :store) is :supply(_)
+
+  alone.place(0x6e_f000, 0x1000, read_write, :zeros)
+  expect alone.resize_anywhere(0x6e_f000, 0x1000, 0x10_0000, added) == 0x6e_f000
+  expect alone.region_at(0x6e_f000)?.last == 0x7e_efff
+}
+
 test "a run moves from the top of the address space, but not if its offsets run out" {
   var map = empty_map()
   map.place(top_page, 0x1000, read_write, :zeros)
