@@ -50,6 +50,8 @@ fn Index.find_under(self, id: Id, level: Height, from: u64, to: u64, need: Need)
 
   entries = @nodes.items[id].entries
   (nearest, furthest) = (entries.slot_for(from), entries.slot_for(to))
+
+  // Every key on the way from `from` to `to` is under one of those slots, or one between them.
   proof {
     read_node(self, id, from, nearest)
     read_node(self, id, to, furthest)
@@ -193,8 +195,6 @@ proof fn follow_key(index: Index, id: Id, key: u64, spare: Spare) {
     prove index.covers(child, key)
     follow_key(index, child, key, spare)
     prove index.unreported != child
-  } else {
-    prove entries.records(key, spare)
   }
 }
 

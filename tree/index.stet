@@ -208,11 +208,9 @@ fn Index.insert(edit self, wanted: Cursor, key: u64, item: Id, spare: Spare) -> 
     @make_room_above(at.node, @height)
     prove @is_leaf(at.node) and identical(@entries(at.node), (old self).entries(at.node))
     @split(at.node)
-    prove @records_the_same_as(old self) and @has_the_same_as(old self)
     at = @seek(key)
     proof same_leaf_overlaps(old self, wanted, self, at, key)
     prove @are_peers(at.node, wanted.node)
-    prove @entries(at.node).size < width
   }
 
   @turn_to(at.node)

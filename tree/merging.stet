@@ -104,8 +104,6 @@ fn Index.merge(edit self, left: Id, right: Id, parent: Id, slot: Int) {
 
   proof {
     read_pair(self, pair, slot)
-    read_spare(@entries(parent), slot)
-    read_spare(@entries(parent), slot + 1)
     read_slot(@entries(parent), slot)
     read_slot(@entries(parent), slot + 1)
   }

@@ -211,11 +211,6 @@ proof fn regrouping_keeps_spares(pair: Pair, was: Index, now: Index) {
       now.is_node(parent)
         and now.entries(parent).records(now.node(id).key, now.entries(id).largest())
     }
-  } by {
-    if id != pair.left and id != pair.right {
-      prove pair.keeps_node(id, was, now)
-      read_report(was, id)
-    }
   }
 }
 
