@@ -1,8 +1,4 @@
-const top_page: u64 = 0xffff_ffff_ffff_f000
-
-fn region(start: u64, size: u64, permissions: Permissions, source: Source) -> Region {
-  Region { first: start, last: start + (size - 1), permissions, source }
-}
+import ./tests/fixtures { region, top_page }
 
 fn map_of(regions: [Region], guard_gap: u64 = 0x10_0000) -> RegionMap {
   var map = RegionMap.new(guard_gap: guard_gap)

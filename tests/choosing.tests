@@ -1,21 +1,7 @@
 // Examples of the calls that choose their own address.
 
-import regionmap { Direction, Region, RegionMap, Search, no_access, read_only, read_write }
-
-pub const top_page: u64 = 0xffff_ffff_ffff_f000
-pub const from_top: Search = Search { lowest: 0x10_0000, highest: 0x7f_ffff }
-pub const from_bottom: Search = Search { ..from_top, direction: :from_bottom }
-pub const wide: Search = Search { lowest: 0x1_0000, highest: 0x7fff_ffff_ffff }
-pub const everywhere: Search = Search { lowest: 0, highest: u64.max_value() }
-
-pub fn empty_map() -> RegionMap { RegionMap.new(guard_gap: 0x1_0000) }
-
-// With the usual room, the stack's limit is 0x70_0000.
-pub fn map_with_stack(room: u64 = 0xf_f000) -> RegionMap {
-  var map = empty_map()
-  map.place(0x7f_f000, 0x1000, read_write, :stack(room))
-  map
-}
+import regionmap { Direction, Region, Search, no_access, read_only, read_write }
+import ./fixtures { empty_map, everywhere, from_bottom, from_top, map_with_stack, top_page, wide }
 
 test "a search gives the highest or the lowest aligned start" {
   map = empty_map()

@@ -1,7 +1,7 @@
 // Examples of the calls that take a hint.
 
-import regionmap { Direction, Search, Source, read_only, read_write }
-import ./choosing { empty_map, everywhere, from_bottom, from_top, map_with_stack, top_page }
+import regionmap { Fault, Search, Source, read_only, read_write }
+import ./fixtures { empty_map, everywhere, from_bottom, from_top, map_with_stack, top_page }
 
 test "a hint is rounded down to its page, and is the answer in either direction" {
   map = empty_map()
@@ -128,25 +128,27 @@ test "a stack is placed at a hint only if it can grow to its limit there" {
   expect map.fault(0x3e_0000, :store) is :extend_stack(_)
 }
 
-// Where a page of stack goes in an empty map, from which a null pointer must still be refused.
-fn hinted_stack(search: Search, hint: u64, room: u64 = 0x10_0000) -> u64 {
+// Where a page of stack goes in an empty map, and what a store to a null pointer then means.
+fn hinted_stack(search: Search, hint: u64, room: u64 = 0x10_0000) -> (u64, Fault) {
   var map = empty_map()
   start = map.place_anywhere(0x1000, read_write, :stack(room), search, hint)
-  expect map.fault(0, :store) is :refuse(reason) and (reason is :unmapped or search.lowest == 0)
-  start
+  (start, map.fault(0, :store))
 }
 
-test "a hinted stack's room and gap have to be inside the window" {
-  expect hinted_stack(from_top, hint: u64(each(0x10_0000, 0x20_f000))) == 0x7f_f000
-  expect hinted_stack(from_top, hint: 0x21_0000) == 0x21_0000
-  expect hinted_stack(from_top, hint: 0x21_0000, room: 0x10_0001) == 0x7f_f000
+test "a hinted stack's room and gap have to be inside the window, so it can't grow to address 0" {
+  expect hinted_stack(from_top, hint: u64(each(0x10_0000, 0x20_f000)))
+    == (0x7f_f000, :refuse(:unmapped))
+  expect hinted_stack(from_top, hint: 0x21_0000) == (0x21_0000, :refuse(:unmapped))
+  expect hinted_stack(from_top, hint: 0x21_0000, room: 0x10_0001) == (0x7f_f000, :refuse(:unmapped))
 }
 
 test "a hinted stack's room and gap can't be cut off by address 0" {
   search = Search { ..from_top, lowest: 0 }
-  expect hinted_stack(search, hint: 0x10_0000, room: 0x10_0001) == 0x7f_f000
-  expect hinted_stack(search, hint: 0x10_f000) == 0x7f_f000
-  expect hinted_stack(search, hint: 0x11_0000) == 0x11_0000
+  expect hinted_stack(search, hint: 0x10_0000, room: 0x10_0001) == (0x7f_f000, :refuse(:unmapped))
+  expect hinted_stack(search, hint: 0x10_f000) == (0x7f_f000, :refuse(:unmapped))
+
+  // This stack only just fits, so address 0 is in the guard gap beneath its limit.
+  expect hinted_stack(search, hint: 0x11_0000) == (0x11_0000, :refuse(:stack_overflow))
 }
 
 test "a heap of 6 GB goes at the low address that was hinted" {

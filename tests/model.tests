@@ -10,19 +10,6 @@ pub data Model { base: u64, page_size: u64, guard_gap: u64, pages: List<Entry?> 
 
 pub fn Model.address(self, page: Int) -> u64 { @base + u64(page) * @page_size }
 
-pub fn error_of(call: fn() fails Error) -> Error? {
-  call() catch error { return error }
-  none
-}
-
-// How a call that chooses an address ended.
-pub type Choice = chose(u64) | failed(Error)
-
-pub fn choice_of(call: fn() -> u64 fails Error) -> Choice {
-  start = call() catch error { return :failed(error) }
-  :chose(start)
-}
-
 // The byte that lies some way after (or before) another in its source, if there is one.
 pub fn shifted(source: Source, bytes: i128) -> Source? {
   match source {

@@ -2,7 +2,8 @@
 
 import random { Rng }
 import regionmap { Access, Direction, Error, IfOccupied, Permissions, RegionMap, Search, Source }
-import ./model { Entry, Model, choice_of, error_of }
+import ./comparing { choice_of, error_of, expect_regions }
+import ./model { Entry, Model }
 
 type Trial { map: RegionMap, model: Model, rng: Rng, longest_run: Int }
 
@@ -152,13 +153,8 @@ fn Trial.make_any_call(edit self) {
 }
 
 fn Trial.compare(edit self) {
-  regions = @model.regions()
-  expect @map.regions().list() == regions and @map.region_count() == regions.size
-
   address = @any_address()
-  from_there = regions.filter(region => region.last >= address)
-  expect @map.regions(address).list() == from_there
-  expect @map.region_at(address) == from_there.filter(region => region.first <= address).first()
+  expect_regions(@map, @model.regions(), address)
 }
 
 test "a small map agrees with the model after every call" (seed: u32) {

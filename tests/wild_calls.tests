@@ -5,7 +5,7 @@ import random { Rng }
 import regionmap {
   Access, Direction, Error, Fault, IfOccupied, Permissions, Region, RegionMap, Search, Source,
 }
-import ./model { Choice, choice_of, error_of }
+import ./comparing { Choice, choice_of, error_of, expect_regions }
 import ./sparse_model { SparseModel }
 
 type Call =
@@ -108,14 +108,7 @@ fn fault_outcome(actual: Fault, expected: Fault) -> Text {
   }
 }
 
-fn Process.compare(self, address: u64) {
-  regions = @model.regions()
-  expect @map.regions().list() == regions and @map.region_count() == regions.size
-
-  from_there = regions.filter(region => region.last >= address)
-  expect @map.regions(address).list() == from_there
-  expect @map.region_at(address) == from_there.filter(region => region.first <= address).first()
-}
+fn Process.compare(self, address: u64) { expect_regions(@map, @model.regions(), address) }
 
 // Chooses calls. Its sums wrap, so that it strays past both ends of the address space.
 type Guest {
