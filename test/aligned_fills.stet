@@ -4,18 +4,14 @@
 
 import random { Rng }
 import regionmap { Direction, RegionMap, Search, read_write }
+import ./support/checks { check, check_quick }
 
 const wide: Search = Search { lowest: 0x1_0000, highest: 0x7fff_ffff_ffff }
-
-fn check(is_true: Bool, what: Str) {
-  if not is_true { panic("expected that {what}") }
-}
 
 fn fill_with_pages(direction: Direction) {
   search = Search { ..wide, alignment: 0x1_0000, direction }
   var map = RegionMap.new(guard_gap: 0x1_0000)
-  began = Clock.monotonic()
-  for i in 0..65_536 {
+  check_quick("single pages, {direction}", rounds: 65_536, time_limit: 1s, i => {
     distance = u64(i) * 0x1_0000
     expected = if direction is :from_top {
       0x7fff_ffff_0000 - distance
@@ -24,8 +20,7 @@ fn fill_with_pages(direction: Direction) {
     }
 
     check(map.place_anywhere(0x1000, read_write, :zeros, search) == expected, "each page is next")
-    if Clock.monotonic() - began > 1s { panic("{direction}: only {i} pages were placed in 1s") }
-  }
+  })
 }
 
 // Draws a page size, a larger alignment and a window, and then sizes up to a few times that
@@ -38,8 +33,8 @@ fn fill_with_any_sizes(edit rng: Rng, direction: Direction) {
   search = Search { lowest: rng.next() >> 2, highest: ~(rng.next() >> 2), alignment, direction }
   edge = search.highest.round_down(alignment)
   var map = RegionMap.new(page), low = search.lowest, high = search.highest
-  began = Clock.monotonic()
-  for i in 0..100_000 {
+  calls = "{search}, up to {most_pages} pages of {page} bytes"
+  check_quick(calls, rounds: 100_000, time_limit: 2s, _ => {
     size = u64(1 + rng.below(most_pages)) * page
     fits_at_edge = edge + (size - 1) <= search.highest and map.region_at(edge) is none
     start = map.place_anywhere(size, read_write, :zeros, search)
@@ -53,11 +48,7 @@ fn fill_with_any_sizes(edit rng: Rng, direction: Direction) {
       check(start == low.round_up(alignment), "the start is the lowest")
       low = start + size
     }
-
-    if Clock.monotonic() - began > 2s {
-      panic("{search}, up to {most_pages} pages of {page} bytes: only {i} calls were made in 2s")
-    }
-  }
+  })
 }
 
 fn main() {

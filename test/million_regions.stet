@@ -2,14 +2,11 @@
 // and in falling order, so a tree that lost its balance would take hours.
 
 import regionmap { RegionMap, Search, read_only, read_write }
+import ./support/checks { check }
 
 const count = 1_000_000
 const page: u64 = 4096
 const size: u64 = u64(count) * page
-
-fn check(is_true: Bool, what: Str) {
-  if not is_true { panic("expected that {what}") }
-}
 
 fn check_faults(edit map: RegionMap, base: u64) {
   for i in 0..count {

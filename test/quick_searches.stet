@@ -2,6 +2,7 @@
 // one that visited them all, since its answer would be the same.
 
 import regionmap { Direction, RegionMap, Search, Source, read_write }
+import ./support/checks { check, check_quick }
 
 const region_count = 1_000_000
 const page: u64 = 4096
@@ -10,14 +11,31 @@ const page: u64 = 4096
 const rounds = 50_000
 const time_limit = 10s
 
-// Each region is a page. Those with an even index are zeros, and have three spare pages below them.
-// The others are stacks with no limit, which keep the eleven pages below them.
+// Each region is a page. Those with an even index are zeros, and have three free pages below them.
+// The others are stacks, and have eleven.
 fn start_of(index: Int) -> u64 {
   (u64(index / 2) * 16 + if index % 2 == 0 { 3 } else { 15 }) * page
 }
 
-fn check(is_true: Bool, what: Str) {
-  if not is_true { panic("expected that {what}") }
+// `room_at` is given the start of each stack. The guard gap is a page.
+fn map_of_stacks(room_at: fn(u64) -> u64) -> RegionMap {
+  var map = RegionMap.new(page, guard_gap: page)
+  for i in 0..region_count {
+    source: Source = if i % 2 == 0 { :zeros } else { :stack(room_at(start_of(i))) }
+    map.place(start_of(i), page, read_write, source)
+  }
+
+  map
+}
+
+// Each round is given the index of a different region of zeros, and a window of the whole map.
+fn time_searches<E>(calls: Str, round: fn(Int, Search) fails E) fails E {
+  for direction in Direction.all {
+    search = Search { lowest: 0, highest: start_of(region_count - 1), direction }
+    check_quick("{calls}, {direction}", rounds, time_limit, i => {
+      round(i * (region_count / rounds), search)
+    })
+  }
 }
 
 fn check_no_space(call: fn() -> u64 fails regionmap.Error) {
@@ -55,55 +73,34 @@ fn use_hints(edit map: RegionMap, zeros: u64, search: Search) {
   check_no_space(() => map.place_anywhere(page, read_write, :stack(zeros), search, hint))
 }
 
-fn check_quick<E>(calls: Str, round: fn(Int, Search) fails E) fails E {
-  for direction in Direction.all {
-    began = Clock.monotonic()
-    for i in 0..rounds {
-      round(i * (region_count / rounds), Search {
-        lowest: 0,
-        highest: start_of(region_count - 1),
-        direction,
-      })
-
-      if Clock.monotonic() - began > time_limit {
-        panic("{calls}, {direction}: only {i} of {rounds} rounds were done in {time_limit}")
-      }
-    }
-  }
-}
-
-fn main() {
-  var map = RegionMap.new(page, guard_gap: page)
-  for i in 0..region_count {
-    source: Source = if i % 2 == 0 { :zeros } else { :stack(start_of(i)) }
-    map.place(start_of(i), page, read_write, source)
-  }
+// These stacks have no limit, so each keeps its whole hole. Every round leaves the map as it was.
+fn search_among_kept_holes() {
+  var map = map_of_stacks(start => start)
 
   // The first stack stays, or the lowest region could grow in place.
-  check_quick("one large hole", (i, search) => use_one_hole(edit map, start_of(i + 3), search))
-  check_quick("hints", (i, search) => use_hints(edit map, start_of(i), search))
+  time_searches("one large hole", (i, search) => use_one_hole(edit map, start_of(i + 3), search))
+  time_searches("hints", (i, search) => use_hints(edit map, start_of(i), search))
+}
 
-  // Now each stack leaves four pages less a byte, and a new one needs three pages and a byte.
-  for i in 1..region_count by 2 {
-    map.place(start_of(i), page, read_write, :stack(6 * page + 1), if_occupied: :replace)
-  }
-
-  check_quick("holes that are short by part of a page", (_, search) => {
+// Each stack leaves four pages less a byte, and a new one needs three pages and a byte.
+fn search_among_short_holes() {
+  var map = map_of_stacks(_ => 6 * page + 1)
+  time_searches("holes that are short by part of a page", (_, search) => {
     check_no_space(() => map.place_anywhere(page, read_write, :stack(page + 1), search))
   })
 
-  check_quick("holes that are large enough, and have no aligned address", (_, search) => {
+  time_searches("holes that are large enough, and have no aligned address", (_, search) => {
     check_no_space(() => map.find(page, Search { ..search, lowest: page, alignment: 1 << 40 }))
   })
+}
 
-  // Now each stack leaves five pages, from the fourth to the eighth of every sixteen.
-  for i in 1..region_count by 2 {
-    map.place(start_of(i), page, read_write, :stack(5 * page), if_occupied: :replace)
-  }
+// Each stack leaves five pages, the fifth to the ninth of every sixteen.
+fn search_among_misleading_holes() {
+  map = map_of_stacks(_ => 5 * page)
 
   // Every subtree has a hole that's large enough and another that's aligned, so none is passed
   // over.
-  check_quick("a narrow window", (i, search) => {
+  time_searches("a narrow window", (i, search) => {
     narrow = Search {
       ..search,
       lowest: start_of(i),
@@ -120,4 +117,10 @@ fn main() {
     search = Search { lowest: 0, highest: start_of(region_count), alignment: 8 * page, direction }
     check_no_space(() => map.find(4 * page, search))
   }
+}
+
+fn main() {
+  search_among_kept_holes()
+  search_among_short_holes()
+  search_among_misleading_holes()
 }

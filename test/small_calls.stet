@@ -2,6 +2,7 @@
 // that copied or scanned the whole map, since its answer would be the same.
 
 import regionmap { RegionMap, read_only, read_write }
+import ./support/checks { check, check_quick }
 
 const region_count = 1_000_000
 const page: u64 = 4096
@@ -13,23 +14,13 @@ const time_limit = 10s
 // Each region is four pages of a stack, with twelve free pages below it and room for two of them.
 fn start_of(index: Int) -> u64 { u64(index + 1) * 16 * page }
 
-fn check(is_true: Bool, what: Str) {
-  if not is_true { panic("expected that {what}") }
-}
-
 // Each round is given the start of a different region, and leaves the map as it found it.
-fn check_quick<E>(calls: Str, round: fn(u64) fails E) fails E {
-  began = Clock.monotonic()
-  for i in 0..rounds {
-    round(start_of(i * (region_count / rounds)))
-    if Clock.monotonic() - began > time_limit {
-      panic("{calls}: only {i} of {rounds} rounds were done in {time_limit}")
-    }
-  }
+fn time_rounds<E>(calls: Str, round: fn(u64) fails E) fails E {
+  check_quick(calls, rounds, time_limit, i => round(start_of(i * (region_count / rounds))))
 }
 
 fn check_reads(map: RegionMap) {
-  check_quick("reads", start => {
+  time_rounds("reads", start => {
     check(map.region_count() == region_count, "every region is counted")
     check(map.region_at(start + page)?.first == start, "an address is in its region")
     check(map.regions(from: start - page).first()?.first == start, "a listing starts above a hole")
@@ -37,7 +28,7 @@ fn check_reads(map: RegionMap) {
 }
 
 fn check_faults(edit map: RegionMap) {
-  check_quick("faults", start => {
+  time_rounds("faults", start => {
     check(map.fault(start, :load) is :supply(_), "a mapped page is supplied")
     check(map.fault(start, :fetch) is :refuse(:denied(_)), "a stack can't be run")
     check(map.fault(start - 3 * page, :load) == :refuse(:stack_overflow), "a stack has a limit")
@@ -49,28 +40,28 @@ fn check_faults(edit map: RegionMap) {
 }
 
 fn check_changes(edit map: RegionMap) {
-  check_quick("remove and place", start => {
+  time_rounds("remove and place", start => {
     map.remove(start, 4 * page)
     map.place(start, 4 * page, read_only, :zeros)
     map.place(start, 4 * page, read_write, :stack(2 * page), if_occupied: :replace)
   })
 
-  check_quick("protect", start => {
+  time_rounds("protect", start => {
     map.protect(start + page, page, read_only)
     map.protect(start + page, page, read_write)
   })
 
-  check_quick("resize", start => {
+  time_rounds("resize", start => {
     map.resize(start, 4 * page, 6 * page)
     map.resize(start, 6 * page, 4 * page)
   })
 
-  check_quick("resize up to the next stack", start => {
+  time_rounds("resize up to the next stack", start => {
     map.resize(start, 4 * page, 16 * page) catch :guard_gap { return }
     panic("expected that the guard gap is kept")
   })
 
-  check_quick("move", start => {
+  time_rounds("move", start => {
     map.move(start, 2 * page, to: start + 5 * page)
     map.move(start + 5 * page, 2 * page, to: start)
   })
