@@ -18,9 +18,10 @@ import ./entries {
   Entries, have_the_same, keep_their_bounds, read_ends, read_largest, read_slot, read_spare,
   record_the_same, width,
 }
+import ./core/alignment { is_multiple }
 import ./core/holes {
-  Direction, Hole, Need, Spare, Wide, ceiling_beneath, is_multiple, may_hold_what_fits,
-  measure_spare, spare_end, spare_from,
+  Direction, Hole, Need, Spare, Wide, ceiling_beneath, may_hold_what_fits, measure_spare, spare_end,
+  spare_from,
 }
 import ./core/regions { Region }
 

@@ -197,8 +197,8 @@ fn RegionMap.move_and_grow(edit self, start: u64, size: u64, to: u64, new_size: 
   claim if succeeds { @is_moved_and_grown(was, start, size, to, new_size) }
 
   proof {
-    boundaries_add(to, size, @page_size)
-    boundaries_add(size, new_size - size, @page_size)
+    multiples_add(to, size, @page_size)
+    multiples_add(size, new_size - size, @page_size)
   }
 
   last = start + (size - 1)
@@ -218,7 +218,7 @@ fn RegionMap.moved_parts(self, from: Cursor, origin: Span, target: Span) -> List
   proved require @tree.is_first_from(from, origin.first)
     and @is_mapped(origin.first, origin.last + 1)
   proved require is_aligned(origin.first, origin.last, @page_size)
-  proved require is_boundary(target.first, @page_size) and target.last == origin.last + distance
+  proved require is_multiple(target.first, @page_size) and target.last == origin.last + distance
 
   claim tiles(result, target.first, target.last + 1, @page_size)
   claim every part in result { @shows_all_of(part, distance) }
@@ -237,8 +237,8 @@ fn RegionMap.moved_parts(self, from: Cursor, origin: Span, target: Span) -> List
     prove part.first == next and @shows_all_of(part, 0)
     moved = part.moved_to(target.first + (part.first - origin.first))
     prove is_aligned(moved.first, moved.last, @page_size) by {
-      boundary_moves(part.first, origin.first, target.first, @page_size)
-      boundary_moves(part.last + 1, origin.first, target.first, @page_size)
+      multiple_moves(part.first, origin.first, target.first, @page_size)
+      multiple_moves(part.last + 1, origin.first, target.first, @page_size)
     }
 
     parts.push(moved)

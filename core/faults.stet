@@ -23,12 +23,6 @@ pub type Fault =
   | extend_stack(Region)
   | refuse(Refusal)
 
-pub fn page_start(address: u64, page_size: PageSize) -> u64 {
-  claim result % page_size == 0 and result <= address < result + page_size
-
-  address & ~(page_size - 1)
-}
-
 pub fn in_region(region: Region, page: u64, access: Access) -> Fault {
   require region.has(page)
 

@@ -1,6 +1,6 @@
 // Which bytes of a hole are spare, and where a search would put pages in them.
 
-import ./faults { PageSize, page_start }
+import ./alignment { Alignment, align_down, is_multiple }
 import ./regions { Region }
 
 // From the top, a search gives the highest start that fits, and from the bottom the lowest.
@@ -61,7 +61,7 @@ pub data Need {
   size: u64,
   // How many bytes below the start have to be spare too.
   beneath: Wide,
-  alignment: PageSize,
+  alignment: Alignment,
   direction: Direction,
 }
 
@@ -82,10 +82,10 @@ pub fn Need.fit_in(self, hole: Hole, lowest: u64, highest: u64) -> u64? {
   }
 
   bottom = try u64.of(max(hole.start, lowest) + @beneath)
-  top = page_start(try u64.of(min(hole.end, i128(highest) + 1) - @size), @alignment)
+  top = align_down(try u64.of(min(hole.end, i128(highest) + 1) - @size), @alignment)
   if top < bottom { return none }
   if @direction is :from_top { return top }
-  slack = page_start(top - bottom, @alignment)
+  slack = align_down(top - bottom, @alignment)
   top - slack
 }
 
@@ -111,11 +111,6 @@ pub spec fn Need.fits(self, start: u64, hole: Hole, lowest: u64, highest: u64) -
     and start + @size - 1 <= highest
 }
 
-pub spec fn is_multiple(number: u64, of: u64) -> Bool {
-  opaque
-  of > 0 and number % of == 0
-}
-
 // So a search loses nothing by passing over a hole whose spare can't hold what's needed.
 pub proof fn may_hold_what_fits(from: Int, above: Region, guard_gap: u64, start: u64, need: Need) {
   spec end = ceiling_beneath(above, guard_gap)
@@ -128,7 +123,7 @@ pub proof fn may_hold_what_fits(from: Int, above: Region, guard_gap: u64, start:
   counts_each_alignment(u64(from), u64(end - 1), start, need.alignment)
 }
 
-proof fn counts_each_alignment(first: u64, last: u64, address: u64, alignment: PageSize) {
+proof fn counts_each_alignment(first: u64, last: u64, address: u64, alignment: Alignment) {
   require first <= address <= last and address % alignment == 0
 
   claim count_alignments(first, last) >= alignment.bit_width()
