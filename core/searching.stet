@@ -14,7 +14,7 @@ fn RegionMap.need(self, size: u64, search: Search) -> Need fails Error {
 
 // The whole pages that a new stack needs beneath it, for its room and then a guard gap. If this
 // weren't rounded up, a search would stop at each hole that's too small by less than a page.
-fn RegionMap.needed_beneath(self, source: Source) -> Wide {
+fn RegionMap.measure_space_beneath(self, source: Source) -> Wide {
   claim result == @space_beneath(source) and result >= 0
   claim if source is :stack(room) { result >= room + @guard_gap }
 
@@ -142,7 +142,7 @@ fn RegionMap.spare_above(self, span: Span, size: u64, window: Span) -> Span? {
   last = try span.last.checked_add(size)
   first = span.last + 1
   if first < window.first or last > window.last { return none }
-  proof spare_is_under_ceiling(self, first, last + 1)
+  proof read_spare_end(self, first, last + 1)
   if last < @tree.spare_end_from(first) { Span { first, last } } else { none }
 }
 
