@@ -15,7 +15,7 @@ part tree/spares, tree/summaries, tree/finding
 
 import ./arena { Arena, Id }
 import ./entries {
-  Entries, have_the_same, keep_their_bounds, read_ends, read_largest, read_slot, read_spare,
+  Entries, have_the_same, keep_their_bounds, read_ends, read_summary, read_slot, read_spare,
   record_the_same, width,
 }
 import ./core/alignment { is_multiple }

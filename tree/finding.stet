@@ -53,8 +53,8 @@ fn Index.find_under(self, id: Id, level: Height, from: u64, to: u64, need: Need)
 
   // Every key on the way from `from` to `to` is under one of those slots, or one between them.
   proof {
-    read_node(self, id, from, nearest)
-    read_node(self, id, to, furthest)
+    slot_divides_keys(self, id, from, nearest)
+    slot_divides_keys(self, id, to, furthest)
   }
 
   for step in 0..width {
@@ -76,7 +76,7 @@ fn Index.find_under(self, id: Id, level: Height, from: u64, to: u64, need: Need)
     slot = if need.direction is :from_top { nearest - step } else { nearest + step }
     if not min(nearest, furthest) <= slot <= max(nearest, furthest) { break }
     if not entries.spare(slot).may_hold(need) { continue }
-    proof read_branch(self, id, slot)
+    proof read_slot_with_spare(self, id, slot)
     if level == 0 {
       proof is_in_slot(self, id, slot, entries.keys[slot])
       if need.direction.passes(entries.keys[slot], from, to) { return Cursor { node: id, slot } }
@@ -182,7 +182,7 @@ proof fn follow_key(index: Index, id: Id, key: u64, spare: Spare) {
     and index.is_under(id, key, spare)
   decreases Int(index.node(id).level)
 
-  claim index.leads_on(id, key, spare) and spare.is_within(index.entries(id).largest())
+  claim index.leads_on(id, key, spare) and spare.is_within(index.entries(id).summary_spec())
 
   entries = index.entries(id)
   slot = slot_with(entries, key)
@@ -198,17 +198,18 @@ proof fn follow_key(index: Index, id: Id, key: u64, spare: Spare) {
   }
 }
 
-// The slots on the far side of `nearest` have no key that a search from `from` could want.
-proof fn read_node(index: Index, id: Id, from: u64, nearest: Int) {
-  require is_ready(index) and index.is_node(id) and nearest == index.entries(id).slot_for(from)
+// Keys up to a bound are under its slot or an earlier one, and keys from it up are under its slot
+// or a later one.
+proof fn slot_divides_keys(index: Index, id: Id, bound: u64, bound_slot: Int) {
+  require is_ready(index) and index.is_node(id) and bound_slot == index.entries(id).slot_for(bound)
 
   claim every key: u64 {
     every spare: Spare {
       if index.is_under(id, key, spare) {
         slot = slot_with(index.entries(id), key)
         index.leads_on(id, key, spare)
-          and (key > from or slot <= nearest)
-          and (key < from or slot >= nearest)
+          and (key > bound or slot <= bound_slot)
+          and (key < bound or slot >= bound_slot)
       }
     }
   } by {
@@ -216,13 +217,13 @@ proof fn read_node(index: Index, id: Id, from: u64, nearest: Int) {
   }
 }
 
-proof fn slots_are_in_order(entries: Entries, key: u64, from: u64) {
-  claim key > from or slot_with(entries, key) <= entries.slot_for(from)
-  claim key < from or slot_with(entries, key) >= entries.slot_for(from)
+proof fn slots_are_in_order(entries: Entries, key: u64, bound: u64) {
+  claim key > bound or slot_with(entries, key) <= entries.slot_for(bound)
+  claim key < bound or slot_with(entries, key) >= entries.slot_for(bound)
 }
 
-// A slot with a spare is in use.
-proof fn read_branch(index: Index, id: Id, slot: Int) {
+// A slot with a spare is in use, and unless it's in a leaf, it has a node of the next level down.
+proof fn read_slot_with_spare(index: Index, id: Id, slot: Int) {
   require is_ready(index)
     and index.is_node(id)
     and 0 <= slot < width

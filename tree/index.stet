@@ -7,8 +7,8 @@ part of tree
 const min_size = width / 4
 
 // In a leaf, an item is the id of a region, its key is that region's last address, and its spare
-// measures the hole beneath it. In a branch, an item is the id of a node, and
-// has the highest key and the largest spare in that node.
+// measures the hole beneath it. In a branch, an item is the id of a node, its key is the highest in
+// that node, and its spare is that node's summary, which needn't describe any one hole.
 type Node {
   entries: Entries = Entries.new(),
   is_leaf: Bool,
@@ -32,7 +32,7 @@ type Index {
   height: Height = 0,
   // No key is above this, and unless the tree is empty, it's the highest key.
   highest: u64 = 0,
-  // The one leaf whose parent may not know its largest spare. tree/spares.stet says why.
+  // The one leaf whose parent may not know its summary. tree/spares.stet says why.
   unreported: Id? = none,
 }
 

@@ -79,8 +79,8 @@ fn Index.even_out(edit self, left: Id, right: Id, parent: Id, slot: Int) {
   prove identical(@entries(parent), was.entries(parent))
 
   @nodes.items[parent].entries.set_key(slot, @nodes.items[left].entries.highest())
-  @nodes.items[parent].entries.set_spare(slot, @nodes.items[left].entries.most_spare())
-  @nodes.items[parent].entries.set_spare(slot + 1, @nodes.items[right].entries.most_spare())
+  @nodes.items[parent].entries.set_spare(slot, @nodes.items[left].entries.summary())
+  @nodes.items[parent].entries.set_spare(slot + 1, @nodes.items[right].entries.summary())
   @nodes.items[left].key = proof_only(@nodes.items[left].entries.highest())
 
   prove identical(@entries(left), shared.entries(left))
@@ -123,7 +123,7 @@ fn Index.merge(edit self, left: Id, right: Id, parent: Id, slot: Int) {
 
   @nodes.items[parent].entries.remove(slot + 1)
   @nodes.items[parent].entries.set_key(slot, @nodes.items[left].entries.highest())
-  @nodes.items[parent].entries.set_spare(slot, @nodes.items[left].entries.most_spare())
+  @nodes.items[parent].entries.set_spare(slot, @nodes.items[left].entries.summary())
   spec listed = @entries(parent)
   prove every key: u64 {
     every id: Id {
@@ -139,7 +139,7 @@ fn Index.merge(edit self, left: Id, right: Id, parent: Id, slot: Int) {
   prove every k: u64 {
     every s: Spare {
       listed.records(k, s)
-        == ((k == shared.entries(left).highest() and s == shared.entries(left).largest())
+        == ((k == shared.entries(left).highest() and s == shared.entries(left).summary_spec())
           or (was.entries(parent).records(k, s)
             and k != was.node(left).key
             and k != was.node(right).key))

@@ -169,7 +169,7 @@ spec fn Index.is_edit_of(self, other: Index, added: (u64, Id)?, removed: Int?) -
   }
 }
 
-// Whether the two differ in nothing that matters but the keys in their branches.
+// Whether the two differ in nothing that matters but the keys and spares in their branches.
 spec fn Index.has_the_nodes_of(self, other: Index) -> Bool {
   @root == other.root and @height == other.height and every id: Id {
     @is_node(id) == other.is_node(id)

@@ -1,4 +1,5 @@
-// How the tree keeps track of its largest holes.
+// How each branch keeps a summary of the holes under each of its children: the largest spare size
+// and the most alignments, which may be from different holes.
 //
 // A change to a leaf isn't passed up until another leaf changes, or nodes are split or merged. Most
 // calls open a hole and fill it again, and passing up each step made them three times as slow.
@@ -30,7 +31,6 @@ fn Index.turn_to(edit self, leaf: Id) {
 
   if @unreported == leaf { return }
   @report_spares()
-  spec reported = self
   @unreported = leaf
   proof {
     keeps_entries(old self, self)
@@ -38,7 +38,7 @@ fn Index.turn_to(edit self, leaf: Id) {
   }
 }
 
-// Passes the unreported leaf's largest spare up to each ancestor that it makes a difference to.
+// Passes the unreported leaf's summary up to each ancestor that it makes a difference to.
 fn Index.report_spares(edit self) {
   proved require @is_searchable() and @knows_spares()
 
@@ -74,7 +74,7 @@ fn Index.report_spare(edit self, child: Id) -> Id? {
   slot = @nodes.items[parent].entries.slot_for(@nodes.items[child].entries.highest())
   proof read_slot(@entries(parent), slot)
   prove @entries(parent).keys[slot] == @node(child).key
-  spare = @nodes.items[child].entries.most_spare()
+  spare = @nodes.items[child].entries.summary()
   if @nodes.items[parent].entries.spare(slot) == spare { return none }
   @write_spare(parent, slot, spare)
   parent

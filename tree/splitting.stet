@@ -73,15 +73,15 @@ fn Index.split(edit self, left: Id) {
   }
 
   @nodes.items[parent].entries.set_key(slot, @nodes.items[left].entries.highest())
-  @nodes.items[parent].entries.set_spare(slot, @nodes.items[left].entries.most_spare())
-  (key, spare) = (@nodes.items[right].entries.highest(), @nodes.items[right].entries.most_spare())
+  @nodes.items[parent].entries.set_spare(slot, @nodes.items[left].entries.summary())
+  (key, spare) = (@nodes.items[right].entries.highest(), @nodes.items[right].entries.summary())
   @nodes.items[parent].entries.insert(slot + 1, key, right, spare)
   spec listed = @entries(parent)
   prove every k: u64 {
     every s: Spare {
       listed.records(k, s)
-        == ((k == shared.entries(left).highest() and s == shared.entries(left).largest())
-          or (k == shared.entries(right).highest() and s == shared.entries(right).largest())
+        == ((k == shared.entries(left).highest() and s == shared.entries(left).summary_spec())
+          or (k == shared.entries(right).highest() and s == shared.entries(right).summary_spec())
           or (was.entries(parent).records(k, s) and k != was.node(left).key))
     }
   }
@@ -114,7 +114,7 @@ fn Index.add_root(edit self) {
   child = @root
   @root =
     @nodes.add(Node { is_leaf: false, level: proof_only(@height + 1), key: proof_only(@highest) })
-  @nodes.items[@root].entries.insert(0, @highest, child, @nodes.items[child].entries.most_spare())
+  @nodes.items[@root].entries.insert(0, @highest, child, @nodes.items[child].entries.summary())
   @nodes.items[child].parent = @root
   @height += 1
 }

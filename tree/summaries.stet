@@ -8,13 +8,14 @@ spec fn Index.knows_spares(self) -> Bool {
 
 spec fn Index.is_reported(self) -> Bool { @unreported is none and is_reported_except(@nodes, none) }
 
-// Each node's parent knows its largest spare.
+// Each node's parent knows its summary.
 spec fn is_reported_except(nodes: Arena<Node>, stale: Id?) -> Bool {
   opaque
   every id: Id {
     if nodes.has(id) and stale != id and nodes.items[id].parent is some(parent) {
       child = nodes.items[id]
-      nodes.has(parent) and nodes.items[parent].entries.records(child.key, child.entries.largest())
+      nodes.has(parent)
+        and nodes.items[parent].entries.records(child.key, child.entries.summary_spec())
     }
   }
 }
@@ -105,7 +106,7 @@ proof fn leaf_change_keeps_spares(was: Index, now: Index, leaf: Id) {
   spec before = was.entries(leaf)
 
   claim if was.knows_spares()
-      and (was.unreported == leaf or now.entries(leaf).largest() == before.largest()) {
+      and (was.unreported == leaf or now.entries(leaf).summary_spec() == before.summary_spec()) {
     is_reported_except(now.nodes, was.unreported)
   }
 
@@ -156,7 +157,8 @@ proof fn key_change_keeps_spares(was: Index, now: Index, child: Id, parent: Id, 
   read_spare(was.entries(parent), slot)
   prove every id: Id {
     if now.is_node(id) and now.unreported != id and now.node(id).parent is some(above) {
-      now.is_node(above) and now.entries(above).records(now.node(id).key, now.entries(id).largest())
+      now.is_node(above)
+        and now.entries(above).records(now.node(id).key, now.entries(id).summary_spec())
     }
   }
 }
@@ -166,10 +168,10 @@ spec fn Pair.records(self, key: u64, spare: Spare, index: Index) -> Bool {
     or (index.is_node(@right) and index.entries(@right).records(key, spare))
 }
 
-spec fn Pair.largest(self, index: Index) -> Spare {
+spec fn Pair.summary(self, index: Index) -> Spare {
   require index.is_node(@left)
 
-  (a, b) = (index.entries(@left).largest(), index.entries(@last(index)).largest())
+  (a, b) = (index.entries(@left).summary_spec(), index.entries(@last(index)).summary_spec())
   Spare { size: max(a.size, b.size), alignments: max(a.alignments, b.alignments) }
 }
 
@@ -195,7 +197,7 @@ spec fn Pair.has_regrouped_spares(self, was: Index, now: Index) -> Bool {
 }
 
 spec fn Index.is_summary_of(self, id: Id, key: u64, spare: Spare) -> Bool {
-  @is_node(id) and key == @node(id).key and spare == @entries(id).largest()
+  @is_node(id) and key == @node(id).key and spare == @entries(id).summary_spec()
 }
 
 proof fn regrouping_keeps_spares(pair: Pair, was: Index, now: Index) {
@@ -205,11 +207,11 @@ proof fn regrouping_keeps_spares(pair: Pair, was: Index, now: Index) {
   claim is_reported_except(now.nodes, none) and now.records_the_same_as(was)
 
   regrouping_keeps_records(pair, was, now)
-  regrouping_keeps_largest(pair, was, now)
+  regrouping_keeps_summary(pair, was, now)
   prove every id: Id {
     if now.is_node(id) and now.node(id).parent is some(parent) {
       now.is_node(parent)
-        and now.entries(parent).records(now.node(id).key, now.entries(id).largest())
+        and now.entries(parent).records(now.node(id).key, now.entries(id).summary_spec())
     }
   }
 }
@@ -221,33 +223,34 @@ proof fn read_report(index: Index, child: Id) {
         and index.is_node(child)
         and index.node(child).parent is some(parent) {
       index.is_node(parent)
-        and index.entries(parent).records(index.node(child).key, index.entries(child).largest())
+        and index.entries(parent)
+          .records(index.node(child).key, index.entries(child).summary_spec())
     }
   }
 }
 
 // So nothing has to be passed further up.
-proof fn regrouping_keeps_largest(pair: Pair, was: Index, now: Index) {
+proof fn regrouping_keeps_summary(pair: Pair, was: Index, now: Index) {
   require is_reported_except(was.nodes, none)
   require pair.is_regrouped(was, now) and pair.has_regrouped_spares(was, now)
 
-  claim now.entries(pair.parent).largest() == was.entries(pair.parent).largest()
+  claim now.entries(pair.parent).summary_spec() == was.entries(pair.parent).summary_spec()
 
   regrouping_keeps_bounds(pair, was, now)
-  prove pair.largest(now) == pair.largest(was) by {
-    read_largest(was.entries(pair.left))
-    read_largest(now.entries(pair.left))
-    read_largest(was.entries(pair.last(was)))
-    read_largest(now.entries(pair.last(now)))
+  prove pair.summary(now) == pair.summary(was) by {
+    read_summary(was.entries(pair.left))
+    read_summary(now.entries(pair.left))
+    read_summary(was.entries(pair.last(was)))
+    read_summary(now.entries(pair.last(now)))
   }
 
   (before, after) = (was.entries(pair.parent), now.entries(pair.parent))
   read_report(was, pair.left)
   read_report(was, pair.last(was))
-  prove after.records(now.node(pair.left).key, now.entries(pair.left).largest())
-  prove after.records(now.node(pair.last(now)).key, now.entries(pair.last(now)).largest())
-  read_largest(before)
-  read_largest(after)
+  prove after.records(now.node(pair.left).key, now.entries(pair.left).summary_spec())
+  prove after.records(now.node(pair.last(now)).key, now.entries(pair.last(now)).summary_spec())
+  read_summary(before)
+  read_summary(after)
 }
 
 proof fn leaf_records(index: Index, leaf: Id, key: u64, spare: Spare) {
