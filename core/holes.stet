@@ -5,6 +5,7 @@
 
 import ./alignment { Alignment, align_down, is_multiple }
 import ./regions { Region }
+import ./spans { Span }
 
 // From the top, a search gives the highest start that fits, and from the bottom the lowest.
 pub type Direction = from_top | from_bottom
@@ -73,23 +74,23 @@ pub fn Spare.may_hold(self, need: Need) -> Bool {
   @size >= need.beneath + need.size and @alignments >= need.alignment.bit_width()
 }
 
-// The best start in a hole, using only the addresses from `lowest` to `highest`.
-pub fn Need.fit_in(self, hole: Hole, lowest: u64, highest: u64) -> u64? {
+// The best start in the part of a hole that's inside a window.
+pub fn Need.best_start_in(self, hole: Hole, window: Span) -> u64? {
   require @size > 0 and @beneath >= 0
 
-  claim if result is some(best) { @fits(best, hole, lowest, highest) }
+  claim if result is some(best) { @fits_in_hole(best, hole, window) }
   claim every start: u64 {
-    if @fits(start, hole, lowest, highest) {
-      result is some(best) and @direction.leads(best, start)
-    }
+    if @fits_in_hole(start, hole, window) { result is some(best) and @direction.leads(best, start) }
   }
 
-  bottom = try u64.of(max(hole.start, lowest) + @beneath)
-  top = align_down(try u64.of(min(hole.end, i128(highest) + 1) - @size), @alignment)
+  bottom = try u64.of(max(hole.start, window.first) + @beneath)
+  top = align_down(try u64.of(min(hole.end, i128(window.last) + 1) - @size), @alignment)
   if top < bottom { return none }
   if @direction is :from_top { return top }
-  slack = align_down(top - bottom, @alignment)
-  top - slack
+
+  // `top` is aligned and `bottom` may not be. So the lowest start is found by stepping down from
+  // `top`, by as many whole alignments as lie between the two.
+  top - align_down(top - bottom, @alignment)
 }
 
 pub spec fn spare_end_beneath_spec(region: Region, guard_gap: u64) -> Int {
@@ -107,11 +108,12 @@ pub spec fn Spare.is_within(self, other: Spare) -> Bool {
   @size <= other.size and @alignments <= other.alignments
 }
 
-pub spec fn Need.fits(self, start: u64, hole: Hole, lowest: u64, highest: u64) -> Bool {
+// Whether a start fits in this one hole. core/searching.stet says how the kinds of fit differ.
+pub spec fn Need.fits_in_hole(self, start: u64, hole: Hole, window: Span) -> Bool {
   is_multiple(start, @alignment)
-    and max(hole.start, lowest) <= start - @beneath
+    and max(hole.start, window.first) <= start - @beneath
     and start + @size <= hole.end
-    and start + @size - 1 <= highest
+    and start + @size - 1 <= window.last
 }
 
 // So a search loses nothing by passing over a hole whose spare can't hold what's needed.
