@@ -190,7 +190,8 @@ fn RegionMap.move_and_grow(edit self, start: u64, size: u64, to: u64, new_size: 
   spec end = start + size
 
   proved require @are_pages(start, size) and @are_pages(to, new_size) and size < new_size
-  proved require @is_mapped(start, end) and @is_free_without(to, to + new_size, start, end)
+  proved require @is_mapped(start, end)
+    and @is_free_without(to, to + new_size, span_of(start, size))
 
   claim fails == was.runs_out(end, new_size - size)
   claim if fails error { error is :offset_overflow and identical(self, was) }

@@ -5,7 +5,7 @@
 
 import ./alignment { Alignment, align_down, is_multiple }
 import ./regions { Region }
-import ./spans { Span }
+import ../spans { Span }
 
 // From the top, a search gives the highest start that fits, and from the bottom the lowest.
 pub type Direction = from_top | from_bottom

@@ -44,18 +44,23 @@ pub spec fn RegionMap.is_free(self, start: Int, end: Int) -> Bool {
   }
 }
 
-// Whether a range would be free once another had been unmapped.
-pub spec fn RegionMap.is_free_without(
-  self,
-  start: Int,
-  end: Int,
-  gone_start: Int,
-  gone_end: Int,
-) -> Bool {
-  every address: u64 {
-    if start <= address < end and not gone_start <= address < gone_end { @byte_at(address) is none }
+// The addresses among the `size` bytes from `start`, if there are any.
+pub spec fn span_of(start: u64, size: u64) -> Span? {
+  if size == 0 {
+    none
+  } else {
+    Span { first: start, last: u64(min(start + size, 1 << 64) - 1) }
   }
 }
+
+// Whether a range would be free once the pages that are `gone`, if any, had been unmapped.
+pub spec fn RegionMap.is_free_without(self, start: Int, end: Int, gone: Span?) -> Bool {
+  every address: u64 {
+    if start <= address < end and not is_in(address, gone) { @byte_at(address) is none }
+  }
+}
+
+pub spec fn is_in(address: Int, span: Span?) -> Bool { span is some(pages) and pages.has(address) }
 
 pub spec fn RegionMap.is_mapped(self, start: Int, end: Int) -> Bool {
   every address: u64 {
