@@ -9,10 +9,7 @@ fn RegionMap.clear(edit self, from: Cursor, span: Span) -> Cursor {
     and is_aligned(span.first, span.last, @page_size)
 
   claim @tree.is_first_from(result, span.first) and @tree.is_clear(span.first, span.last)
-  claim every address: u64 {
-    @byte_at(address)
-      == if span.first <= address <= span.last { none } else { (old self).byte_at(address) }
-  }
+  claim @is_removed(old self, span.first, span.last + 1)
 
   var at = from, rest = span
   while @tree.get(at) is some(region) and region.first <= span.last {
