@@ -159,6 +159,31 @@ fn RegionMap.grow_into(edit self, span: Span) fails Error {
   _ = @fill(hole, region.continued_to(span.last) else fail :offset_overflow)
 }
 
+// The same for a span that's spare, which takes nothing from any stack.
+fn RegionMap.grow_into_spare(edit self, span: Span) fails Error {
+  spec was = old self
+  spec end = span.last + 1
+  spec is_guarded = was.is_guarded_stack(span.first)
+  spec runs_out = span.first > 0 and was.runs_out(span.first, end - span.first)
+
+  proved require is_aligned(span.first, span.last, @page_size)
+  proved require @byte_at(span.first - 1) is not none and @is_spare(span.first, end)
+
+  claim succeeds == (not is_guarded and not runs_out)
+  claim if fails error {
+    (error is :guard_gap and is_guarded) or (error is :offset_overflow and runs_out)
+  }
+
+  claim if fails { identical(self, was) } else { @is_continued(was, span.first, end) }
+  claim if succeeds {
+    @keeps_room_of_stacks(was) and @keeps_gaps_beneath_stacks(was)
+  }
+
+  proof spare_is_not_crowding(self, span.first, end)
+  @grow_into(span)
+  proof spare_pages_are_harmless(was, self, span.first, end, gone: none)
+}
+
 // Whether a free span reaches into the guard gap beneath a stack that `growing` is no part of.
 fn RegionMap.is_near_other_stack(self, hole: Cursor, span: Span, growing: Region) -> Bool {
   proved require @tree.is_first_from(hole, span.first) and @tree.is_clear(span.first, span.last)
@@ -181,19 +206,23 @@ fn is_same_stack(a: Region, b: Region) -> Bool {
     and i128(a.first) - a_room == i128(b.first) - b_room
 }
 
-// Moves mapped pages to where there's space for `new_size` bytes, and continues them to that size.
+// Moves mapped pages to where `new_size` bytes are spare, and continues them to that size.
 fn RegionMap.move_and_grow(edit self, start: u64, size: u64, to: u64, new_size: u64) fails Error {
   spec was = old self
   spec end = start + size
 
   proved require @are_pages(start, size) and @are_pages(to, new_size) and size < new_size
-  proved require @is_mapped(start, end)
-    and @is_free_without(to, to + new_size, span_of(start, size))
+  proved require @is_mapped(start, end) and not @has_stack(start, end)
+  proved require @is_spare_without(to, to + new_size, span_of(start, size))
 
   claim fails == was.runs_out(end, new_size - size)
   claim if fails error { error is :offset_overflow and identical(self, was) }
   claim if succeeds { @is_moved_and_grown(was, start, size, to, new_size) }
+  claim if succeeds {
+    @keeps_room_of_stacks(was) and @keeps_gaps_beneath_stacks(was)
+  }
 
+  prove @is_free_without(to, to + new_size, span_of(start, size))
   proof {
     multiples_add(to, size, @page_size)
     multiples_add(size, new_size - size, @page_size)
@@ -207,6 +236,7 @@ fn RegionMap.move_and_grow(edit self, start: u64, size: u64, to: u64, new_size: 
   if not source.reaches(new_size - size) { fail :offset_overflow }
   @move(start, size, to)
   @place(to + size, new_size - size, top.permissions, source.advanced(1))
+  proof spare_pages_are_harmless(was, self, to, to + new_size, span_of(start, size))
 }
 
 // The regions that a move will put in its target.

@@ -24,6 +24,11 @@ pub spec fn RegionMap.is_spare(self, start: Int, end: Int) -> Bool {
   @is_spare_without(start, end, gone: none)
 }
 
+// Whether the bytes that a run would gain, from `end` up to `new_end`, are spare and in the window.
+pub spec fn RegionMap.can_grow_in_place(self, end: Int, new_end: Int, search: Search) -> Bool {
+  search.lowest <= end and new_end - 1 <= search.highest and @is_spare(end, new_end)
+}
+
 pub spec fn RegionMap.fits(self, start: u64, request: Request) -> Bool {
   opaque
   (first, end) = (Int(start) - request.beneath, Int(start) + request.size)
