@@ -15,12 +15,7 @@ None.
 9. No address, size, window, alignment or hint makes a call on a map panic or run forever, since an emulator passes them on from its guest.
 
 ## Other rules
-- A size of zero is rejected, even as `resize`'s new size, and a size is never rounded up to a page.
-- A call that is wrong in several ways reports a bad address or size first, and an unmapped page before an occupied one. `resize` reports `:guard_gap` after all of those, and before `:offset_overflow`.
-- A file offset or a stack's room needn't be a multiple of the page size. A call is rejected if some byte's offset or room wouldn't fit in 64 bits.
-- `protect`, `resize`, `resize_anywhere` and `move` may span several regions, but are rejected if any page that they name is unmapped.
-- A fault past the end of a file is the caller's to judge. The map doesn't know how long a file is, and yields the offset.
+- A file offset or a stack's room needn't be a multiple of the page size.
 - A stack shows zeros, but never joins a region of zeros.
-- A stack's limit moves with it, and any piece of a stack with a hole beneath it can grow, down to that limit or to the guard gap above the next region.
-- Every region has a guard gap above it, even one with no permissions or a lower piece of the same stack. So a fault doesn't refill a small hole in a stack.
+- A stack's limit moves with it, and any piece of a stack can grow down into a hole beneath it.
 - For a fault in a hole, the stack's limit is looked at first, then the guard gap, and then the permissions.

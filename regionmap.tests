@@ -9,6 +9,11 @@ fn map_of(regions: [Region], guard_gap: u64 = 0x10_0000) -> RegionMap {
   map
 }
 
+test "a map has pages of 4096 bytes and a guard gap of 1 MiB, unless it's told otherwise" {
+  map = RegionMap.new()
+  expect map.page_size == 4096 and map.guard_gap == 0x10_0000
+}
+
 test "a hole splits a region, and filling it joins the region again" {
   whole = region(0x1000, 0x5000, read_only, :file(3, 0x200))
   var map = map_of([whole])

@@ -18,4 +18,6 @@ if grep -E 'panic|terminate|NOT PROVED' ../log; then
 fi
 
 stet release
-test "$(out/main)" = "fill 501000 from file(3, 12288)"
+sed -n '/^```text/,/^```$/p' "$package/README.md" | grep -v '^```' > ../expected
+out/main > ../printed
+diff ../expected ../printed
