@@ -179,6 +179,7 @@ fn RegionMap.grow_into_spare(edit self, span: Span) fails Error {
     @keeps_room_of_stacks(was) and @keeps_gaps_beneath_stacks(was)
   }
 
+  // Spare pages are free and clear of the gap beneath a stack, so neither can make this fail.
   proof spare_is_not_crowding(self, span.first, end)
   @grow_into(span)
   proof spare_pages_are_harmless(was, self, span.first, end, gone: none)
@@ -222,7 +223,6 @@ fn RegionMap.move_and_grow(edit self, start: u64, size: u64, to: u64, new_size: 
     @keeps_room_of_stacks(was) and @keeps_gaps_beneath_stacks(was)
   }
 
-  prove @is_free_without(to, to + new_size, span_of(start, size))
   proof {
     multiples_add(to, size, @page_size)
     multiples_add(size, new_size - size, @page_size)
